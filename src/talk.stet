@@ -1,0 +1,98 @@
+// Handles one connection. Replies and news both go through the player's outbox, and only this task
+// writes to the socket, so they stay in order and a slow client delays nobody else.
+import net
+import shared_state
+import tasks
+import server/listener
+import ./colony { Shared }
+import ./command { Command, Name }
+
+const max_line_size = 1024
+
+// A player may be silent for a long time while their partner thinks.
+const player_idle_timeout = 1h
+
+pub const options: listener.Options = listener.Options {
+  idle_timeout: 5m,
+  shutdown_timeout: 4s,
+  files_per_connection: 0,
+  memory_per_connection: 160 << 10,  // A full outbox, and another that's being sent.
+  limits: tasks.Limits { cpu: :per_slice(10s), memory: 16 << 20 },
+}
+
+// However the connection ends, its Visit is dropped, and that frees the name.
+unique type Visit { name: Name } cleanup depart(name)
+
+fn depart(name: Name) {
+  shared_state.change(Shared, (state, _) => state.depart(name))
+}
+
+pub fn handle_connection(edit connection: listener.Connection) {
+  connection.send("FOLLOW MY TAPS\nWhat's your name?\n")
+  visit = ask_name(edit connection)
+  connection.idle_timeout = player_idle_timeout
+  tell(visit.name, "Welcome, {visit.name}.")
+  loop {
+    line = next_line(edit connection, visit.name) else return
+    request = command.parse(line) catch refusal {
+      tell(visit.name, "! {refusal.reason}")
+      continue
+    }
+
+    if request is :quit { return connection.send("Goodbye.\n") }
+    carry_out(visit.name, request)
+  }
+}
+
+fn ask_name(edit connection: listener.Connection) -> Visit {
+  loop {
+    connection.mark_idle()
+    name = command.parse_name(connection.read_line(max_line_size).utf8_lossy()) else {
+      connection.send("! A name is 1 to {command.max_name_size} letters or digits. Try another.\n")
+      continue
+    }
+
+    if shared_state.change(Shared, (state, _) => state.arrive(name)) { return Visit { name } }
+    connection.send("! Someone here has that name. Try another.\n")
+  }
+}
+
+// Sends the player's messages until a line arrives. Returns none if they've fallen too far behind.
+fn next_line(edit connection: listener.Connection, name: Name) -> Text? {
+  loop {
+    outbox = shared_state.change(Shared, (state, _) => state.take_outbox(name))
+    connection.send(outbox.text)
+    if outbox.is_last { return none }
+
+    connection.mark_idle()
+    line = connection.read_line_or(
+      max_line_size,
+      colony.output_added(name),
+      () => shared_state.read(Shared, state => state.has_output(name)),
+    ) else continue
+    return line.utf8_lossy()
+  }
+}
+
+fn carry_out(name: Name, request: Command) {
+  match request {
+    :who => tell(name, shared_state.read(Shared, state => state.roll_call()))
+    :quit => {}
+  }
+}
+
+fn tell(name: Name, message: Str) {
+  shared_state.change(Shared, (state, tx) => state.tell(edit tx, name, message))
+}
+
+pub fn send_goodbye(socket: net.Conn, reason: listener.EndReason) {
+  message = match reason {
+    :full => "The nest is full. Try again later.\n"
+    :draining => "The server is stopping. Goodbye.\n"
+    :idle => "You've been still for too long. Goodbye.\n"
+    :too_long => "That line is too long. Goodbye.\n"
+    :stopped(_) | :closed | :aborted => return
+  }
+
+  _ = Net.write(socket, message)
+}
