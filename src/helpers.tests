@@ -1,4 +1,5 @@
 import ./meadow { Ground, Landmark, Meadow, Place }
+import ./rulebook { Rulebook }
 
 // Builds a meadow from a picture of its top left corner. The rest is rock.
 pub fn meadow_from(picture: [Str]) -> Meadow {
@@ -21,4 +22,13 @@ pub fn meadow_from(picture: [Str]) -> Meadow {
   }
 
   field
+}
+
+pub fn rulebook_from(lines: [Str]) -> Rulebook {
+  var book = Rulebook()
+  for line in lines {
+    expect book.write(rulebook.parse_rule(line.words().list()) else panic("that isn't a rule"))
+  }
+
+  book
 }
