@@ -1,5 +1,6 @@
 // What each player is shown of the meadow.
-import ./meadow { Ground, Landmark, Meadow, Place, Pose }
+import ./meadow { Ground, Landmark, Meadow, Place, Pose, Turn }
+import ./sight { Glimpse, Spot }
 
 fn symbol(ground: Ground) -> Str {
   match ground {
@@ -16,7 +17,9 @@ pub fn legend() -> Text {
   "  N nest  F food  # rock  {landmarks}"
 }
 
-// The whole map, for the leader. A route is drawn in stars, and the landmarks on it in capitals.
+// ## For the leader
+
+// The whole map. A route is drawn in stars, and the landmarks on it in capitals.
 pub fn overview(field: Meadow, route: [Place], ant: Pose?) -> Text {
   var rows = List.filled(meadow.height + 2, List<Text>.filled(meadow.width + 2, "#"))
   for y in 0..meadow.height {
@@ -35,4 +38,43 @@ fn overview_symbol(field: Meadow, route: [Place], ant: Pose?, place: Place) -> T
   ground = field.ground(place)
   if not route.has(place) { return symbol(ground) }
   if ground is :bare { "*" } else { symbol(ground).upper_ascii() }
+}
+
+// ## For the follower, who is shown nothing of the meadow but a Glimpse
+
+// What a follower sees when it stops to look.
+pub fn close_up(seen: Glimpse) -> Text {
+  var rows = seen.rows.map(row => row.map(spot => Text(spot_symbol(spot))))
+  rows[rows.size / 2][rows.size / 2] = "^"
+  "{framed(rows)}\nYou're the ^, facing up, on {spot_name(seen.at(0, 0))}."
+}
+
+// What a follower notices without stopping: the squares under it, ahead of it and beside it.
+pub fn stride(turn: Turn, seen: Glimpse) -> Text {
+  action: Text = if turn is :straight { "Straight on" } else { "Turn {turn.name}" }
+  var words: Text = "{action}, onto {spot_name(seen.at(0, 0))}."
+  nearby = [("ahead", seen.at(1, 0)), ("left", seen.at(0, -1)), ("right", seen.at(0, 1))]
+    .filter(((_, spot)) => spot is not :ground(:bare))
+    .map(((side, spot)) => Text("{side}: {spot_name(spot)}"))
+  if not nearby.is_empty() { words.add(" ({nearby.join(", ")})") }
+  words
+}
+
+fn spot_symbol(spot: Spot) -> Str {
+  match spot {
+    :nest => "N"
+    :food => "F"
+    :ground(ground) => symbol(ground)
+  }
+}
+
+// The things that a rule can name are in capitals, to stand out as they scroll by.
+fn spot_name(spot: Spot) -> Text {
+  match spot {
+    :nest => "the nest"
+    :food => "the food"
+    :ground(:bare) => "bare earth"
+    :ground(:rock) => "ROCK"
+    :ground(:landmark(landmark)) => landmark.name.upper_ascii()
+  }
 }

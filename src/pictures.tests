@@ -11,3 +11,26 @@ test "the overview shows the route and the ant inside a border of rock" {
   expect lines[1] == "  # N * M . t # # # # # # # # # # # # # # #"
   expect lines[2] == "  # # c v a F # # # # # # # # # # # # # # #"
 }
+
+test "a close-up is turned so that ahead is up, and the edge looks like rock" {
+  field = meadow_from(["N.m.t", "#c.aF", "p...."])
+  seen = sight.glimpse(field, Pose { place: Place { x: 2, y: 0 }, heading: :east })
+  expect close_up(seen) == """
+      # # t F .
+      # # . a .
+      # # ^ . .
+      # # . c .
+      # # N # p
+    You're the ^, facing up, on MOSS.
+    """
+}
+
+test "a stride names what's underfoot, ahead and to each side" {
+  field = meadow_from(["N.m.t", "#c.aF", "p...."])
+  middle = sight.glimpse(field, Pose { place: Place { x: 2, y: 1 }, heading: :north })
+  expect stride(:left, middle)
+    == "Turn left, onto bare earth. (ahead: MOSS, left: CLOVER, right: ACORN)"
+
+  acorn = sight.glimpse(field, Pose { place: Place { x: 3, y: 1 }, heading: :west })
+  expect stride(:straight, acorn) == "Straight on, onto ACORN."
+}

@@ -1,0 +1,64 @@
+// What the follower can see: a few squares around it, turned so that ahead is up.
+import ./meadow { Ground, Meadow, Place, Pose, turned }
+
+const reach = 2
+const span = 2 * reach + 1
+
+pub type Offset = Int where -reach <= it <= reach
+
+pub type Spot = nest | food | ground(Ground)
+
+pub data Glimpse { rows: [[Spot; span]; span] }
+
+pub fn Glimpse.at(self, ahead: Offset, right: Offset) -> Spot {
+  @rows[reach - ahead][reach + right]
+}
+
+fn spot_at(field: Meadow, place: Place) -> Spot {
+  if place == field.food { return :food }
+  if place == field.nest { return :nest }
+  :ground(field.ground(place))
+}
+
+// Returns none if that's off the edge.
+fn place_from(pose: Pose, ahead: Offset, right: Offset) -> Place? {
+  (forward, sideways) = (pose.heading, turned(pose.heading, :right))
+  pose.place.moved(
+    ahead * forward.dx + right * sideways.dx,
+    ahead * forward.dy + right * sideways.dy,
+  )
+}
+
+fn spot_from(field: Meadow, pose: Pose, ahead: Offset, right: Offset) -> Spot {
+  spot_at(field, place_from(pose, ahead, right) else return :ground(:rock))
+}
+
+pub fn glimpse(field: Meadow, pose: Pose) -> Glimpse {
+  claim every row in 0..span {
+    every column in 0..span {
+      result.rows[row][column] == spot_from(field, pose, reach - row, column - reach)
+    }
+  }
+
+  var rows = [[Spot.nest; span]; span]
+  for row in 0..span {
+    for column in 0..span {
+      rows[row][column] = spot_from(field, pose, reach - row, column - reach)
+    }
+  }
+
+  Glimpse { rows }
+}
+
+// Nothing that's more than two squares away, across or down, makes any difference to a glimpse.
+pub proof fn far_squares_are_hidden(here: Meadow, there: Meadow, pose: Pose) {
+  require every place: Place {
+    if (place.x - pose.place.x).abs() <= 2 and (place.y - pose.place.y).abs() <= 2 {
+      here.ground(place) == there.ground(place)
+        and (place == here.food) == (place == there.food)
+        and (place == here.nest) == (place == there.nest)
+    }
+  }
+
+  claim glimpse(here, pose) == glimpse(there, pose)
+}
