@@ -1,7 +1,9 @@
-// The state that all connections share: who is here, and what each has yet to be sent.
-import shared_state { SharedState, Table, Tx, Visitor }
+// The state that all connections share: who is here, who plays with whom, and what each has yet to
+// be sent.
+import shared_state { KeyQueue, SharedState, Table, Tx, Visitor }
 import tasks
-import ./command { Name }
+import ./command { Name, refuse }
+import ./game { Game, News }
 
 const max_outbox_size = 64 << 10  // A player who falls further behind than this is disconnected.
 const max_listed = 50
@@ -11,11 +13,22 @@ pub shared port Shared = SharedState<Colony>
 // If `is_last` is set, the connection ends once the text has been sent.
 pub data Outbox { text: Text = "", is_last: Bool = false }
 
-data Player { outbox: Outbox = Outbox {} }
+// `leader` names the pair that the player is in, and a leader's is their own name.
+data Player { outbox: Outbox = Outbox {}, leader: Name? = none }
 
-pub type Colony { players: Table<Name, Player> = Table() }
+data Pair { game: Game, follower: Name? = none }
 
-fn Colony.visit_tables(edit self, edit visitor: Visitor) { @players.visit(edit visitor) }
+pub type Colony {
+  players: Table<Name, Player> = Table(),
+  pairs: Table<Name, Pair> = Table(),    // By the leader's name.
+  waiting: KeyQueue<Name> = KeyQueue(),  // The leaders who have no follower yet.
+}
+
+fn Colony.visit_tables(edit self, edit visitor: Visitor) {
+  @players.visit(edit visitor)
+  @pairs.visit(edit visitor)
+  @waiting.visit(edit visitor)
+}
 
 pub fn new() -> SharedState<Colony> { shared_state.new(Colony {}, Colony.visit_tables) }
 
@@ -27,11 +40,16 @@ const any_output_added = tasks.Notify.new()
 
 pub fn Colony.tell(edit self, edit tx: Tx, name: Name, message: Str) {
   edit outbox = @players.at_to_edit(name).outbox
-  if outbox.is_last { return }
+  if outbox.is_last or message.is_empty() { return }
   outbox.is_last = outbox.text.size + message.size > max_outbox_size
   outbox.text.add(if outbox.is_last { "You fell too far behind. Goodbye." } else { message })
   outbox.text.add("\n")
   tx.wake_all(output_added(name))
+}
+
+fn Colony.tell_pair(edit self, edit tx: Tx, leader: Name, news: News) {
+  @tell(edit tx, leader, news.leader)
+  if @pairs.at(leader).follower is some(follower) { @tell(edit tx, follower, news.follower) }
 }
 
 pub fn Colony.has_output(self, name: Name) -> Bool { @players.at(name).outbox.text != "" }
@@ -49,12 +67,82 @@ pub fn Colony.arrive(edit self, name: Name) -> Bool {
   true
 }
 
-pub fn Colony.depart(edit self, name: Name) { @players.remove(name) }
+pub fn Colony.depart(edit self, edit tx: Tx, name: Name) {
+  if not @players.has(name) { return }  // A cleanup may run twice.
+  if @players.at(name).leader is some(leader) { @break_up(edit tx, leader, name) }
+  @players.remove(name)
+}
 
 pub fn Colony.roll_call(self) -> Text {
-  names = @players.keys().sorted()
-  var lines: List<Text> = ["{names.size.with_noun("ant", "ants")} here:"]
-  for name in names.first_items(max_listed) { lines.push("  {name}") }
+  listing(
+    "{@players.size().with_noun("ant", "ants")} here:",
+    @players.keys().sorted(),
+    name => name,
+  )
+}
+
+fn listing(title: Str, names: [Name], describe: fn(Name) -> Text) -> Text {
+  var lines: List<Text> = [title]
+  for name in names.first_items(max_listed) { lines.push("  {describe(name)}") }
   if names.size > max_listed { lines.push("  and {names.size - max_listed} more") }
   lines.join("\n")
+}
+
+// ## Pairing up
+
+pub fn Colony.open_games(self) -> Text {
+  if @waiting.is_empty() {
+    return "Nobody is waiting for a follower. Type lead to start a game."
+  }
+
+  listing(
+    "Waiting for a follower:",
+    @waiting.keys(),
+    name => "{name}, on map {@pairs.at(name).game.map_number()}",
+  )
+}
+
+fn Colony.check_is_free(self, name: Name) {
+  if @players.at(name).leader is not none { refuse("You're in a game. Type leave first.") }
+}
+
+fn Colony.leader_of(self, name: Name) -> Name {
+  @players.at(name).leader else refuse("You aren't in a game. Type lead or follow.")
+}
+
+pub fn Colony.lead(edit self, edit tx: Tx, name: Name, game: Game) {
+  @check_is_free(name)
+  @players.at_to_edit(name).leader = name
+  @pairs.put(name, Pair { game })
+  @waiting.push_back(name)
+  @tell(edit tx, name, "{game.leader_view()}\nWaiting for someone to type: follow {name}")
+}
+
+// With no leader given, joins the one who has waited longest.
+pub fn Colony.follow(edit self, edit tx: Tx, name: Name, wanted: Name?) {
+  @check_is_free(name)
+  leader = wanted else @waiting.first() else refuse("Nobody is waiting for a follower.")
+  if not @waiting.has(leader) { refuse("{leader} isn't waiting for a follower.") }
+  @waiting.remove(leader)
+  @players.at_to_edit(name).leader = leader
+  @pairs.at_to_edit(leader).follower = name
+  @tell_pair(edit tx, leader, @pairs.at(leader).game.opening(leader, name))
+}
+
+pub fn Colony.leave(edit self, edit tx: Tx, name: Name) {
+  @break_up(edit tx, @leader_of(name), name)
+}
+
+// Ends the game for both players.
+fn Colony.break_up(edit self, edit tx: Tx, leader: Name, leaver: Name) {
+  var members: List<Name> = [leader]
+  if @pairs.at(leader).follower is some(follower) { members.push(follower) }
+  for member in members {
+    @players.at_to_edit(member).leader = none
+    who: Str = if member == leaver { "You" } else { leaver }
+    @tell(edit tx, member, "{who} left, so the game is over. Type lead or follow to play again.")
+  }
+
+  @pairs.remove(leader)
+  @waiting.remove(leader)
 }

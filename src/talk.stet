@@ -1,11 +1,14 @@
 // Handles one connection. Replies and news both go through the player's outbox, and only this task
 // writes to the socket, so they stay in order and a slow client delays nobody else.
+import cores
 import net
 import shared_state
 import tasks
 import server/listener
+import ./atlas
 import ./colony { Shared }
-import ./command { Command, Name }
+import ./command { Name, refuse }
+import ./game { Game }
 
 const max_line_size = 1024
 
@@ -20,11 +23,11 @@ pub const options: listener.Options = listener.Options {
   limits: tasks.Limits { cpu: :per_slice(10s), memory: 16 << 20 },
 }
 
-// However the connection ends, its Visit is dropped, and that frees the name.
+// However the connection ends, its Visit is dropped, and that frees the name and ends its game.
 unique type Visit { name: Name } cleanup depart(name)
 
 fn depart(name: Name) {
-  shared_state.change(Shared, (state, _) => state.depart(name))
+  shared_state.change(Shared, (state, tx) => state.depart(edit tx, name))
 }
 
 pub fn handle_connection(edit connection: listener.Connection) {
@@ -34,13 +37,12 @@ pub fn handle_connection(edit connection: listener.Connection) {
   tell(visit.name, "Welcome, {visit.name}.")
   loop {
     line = next_line(edit connection, visit.name) else return
-    request = command.parse(line) catch refusal {
+    next = carry_out(visit.name, line) catch refusal {
       tell(visit.name, "! {refusal.reason}")
       continue
     }
 
-    if request is :quit { return connection.send("Goodbye.\n") }
-    carry_out(visit.name, request)
+    if next is :hang_up { return connection.send("Goodbye.\n") }
   }
 }
 
@@ -74,11 +76,24 @@ fn next_line(edit connection: listener.Connection, name: Name) -> Text? {
   }
 }
 
-fn carry_out(name: Name, request: Command) {
-  match request {
+type Next = carry_on | hang_up
+
+fn carry_out(name: Name, line: Str) -> Next {
+  match command.parse(line) {
     :who => tell(name, shared_state.read(Shared, state => state.roll_call()))
-    :quit => {}
+    :games => tell(name, shared_state.read(Shared, state => state.open_games()))
+    :lead(number) => {
+      // Making a map takes a few milliseconds, which other players shouldn't have to wait for.
+      puzzle = cores.compute(() => atlas.make(number)) else refuse("The server is busy. Try again.")
+      shared_state.change(Shared, (state, tx) => state.lead(edit tx, name, Game(puzzle)))
+    }
+    :follow(leader) =>
+      shared_state.change(Shared, (state, tx) => state.follow(edit tx, name, leader))
+    :leave => shared_state.change(Shared, (state, tx) => state.leave(edit tx, name))
+    :quit => return :hang_up
   }
+
+  :carry_on
 }
 
 fn tell(name: Name, message: Str) {
