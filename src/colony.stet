@@ -2,7 +2,7 @@
 // be sent.
 import shared_state { KeyQueue, SharedState, Table, Tx, Visitor }
 import tasks
-import ./command { Name, refuse }
+import ./command { FollowerMove, LeaderMove, Name, refuse }
 import ./game { Game, News }
 
 const max_outbox_size = 64 << 10  // A player who falls further behind than this is disconnected.
@@ -145,4 +145,35 @@ fn Colony.break_up(edit self, edit tx: Tx, leader: Name, leaver: Name) {
 
   @pairs.remove(leader)
   @waiting.remove(leader)
+}
+
+// ## Playing
+
+pub fn Colony.is_following(self, name: Name) -> Bool {
+  @players.at(name).leader is some(leader) and leader != name
+}
+
+pub fn Colony.play_leader(edit self, edit tx: Tx, name: Name, move: LeaderMove) {
+  if @leader_of(name) != name { refuse("Only the leader can do that.") }
+  if move is :walk(_) and @waiting.has(name) { refuse("Wait for a follower before you set off.") }
+  news = @pairs.at_to_edit(name).game.play_leader(move)
+  @tell_pair(edit tx, name, news)
+}
+
+pub fn Colony.play_follower(edit self, edit tx: Tx, name: Name, move: FollowerMove) {
+  leader = @leader_of(name)
+  if leader == name { refuse("Only the follower can do that.") }
+  news = @pairs.at_to_edit(leader).game.play_follower(move)
+  @tell_pair(edit tx, leader, news)
+}
+
+pub fn Colony.moving_leaders(self) -> List<Name> {
+  @pairs.keys_where((_, pair) => pair.game.is_moving())
+}
+
+// Does nothing if the game has ended since the leader was listed.
+pub fn Colony.advance(edit self, edit tx: Tx, leader: Name) {
+  edit pair = @pairs.get_to_edit(leader) else return
+  news = pair.game.advance()
+  @tell_pair(edit tx, leader, news)
 }

@@ -1,5 +1,7 @@
 // What players can type.
 import ./atlas { MapNumber }
+import ./meadow { Heading }
+import ./tandem
 
 pub const max_name_size = 16
 
@@ -10,7 +12,19 @@ fn is_name_byte(byte: u8) -> Bool { byte is 'a'..='z' | '0'..='9' }
 
 pub fn parse_name(line: Str) -> Name? { Name.of(line.trim().lower_ascii()) }
 
-pub type Command = who | games | lead(MapNumber) | follow(Name?) | leave | quit
+pub type Command =
+  | who
+  | games
+  | lead(MapNumber)
+  | follow(Name?)
+  | leave
+  | quit
+  | blank
+  | as_leader(LeaderMove)
+  | as_follower(FollowerMove)
+
+pub type LeaderMove = map | walk(List<Heading>) | stop | home
+pub type FollowerMove = tap | go
 
 // Why a line wasn't carried out, in words for the player who sent it.
 pub data Refusal { reason: Text }
@@ -19,7 +33,9 @@ pub fn refuse(reason: Str) -> never { fail Refusal { reason } }
 
 pub fn parse(line: Str) -> Command {
   lowered = line.lower_ascii()
-  match lowered.words().list() {
+  words = lowered.words().list()
+  match words {
+    [] => :blank
     ["who"] => :who
     ["games"] => :games
     ["lead"] => :lead(1)
@@ -28,6 +44,12 @@ pub fn parse(line: Str) -> Command {
     ["follow", name] => :follow(parse_name(name) else refuse("That isn't a name."))
     ["leave"] => :leave
     ["quit"] => :quit
+    ["map"] => :as_leader(:map)
+    ["walk", ..] => :as_leader(:walk(parse_path(words[1..]) else refuse(path_example)))
+    ["stop"] => :as_leader(:stop)
+    ["home"] => :as_leader(:home)
+    ["tap"] => :as_follower(:tap)
+    ["go"] => :as_follower(:go)
     else => refuse("That isn't a command.")
   }
 }
@@ -37,8 +59,20 @@ fn parse_map_number(word: Str) -> MapNumber {
   refuse("The maps are numbered from 1 to {atlas.map_count}.")
 }
 
-expect parse_name(" Ann2 ") == "ann2"
-expect parse_name(each("", "ann lee", "é", "a\u{1b}[2J", "abcdefghijklmnopq")) is none
-expect parse("  WHO ") == :who
-expect parse("lead 99") == :lead(99)
-expect parse(each("who else", "lead 0", "lead 100", "lead x", "follow a.b")) fails Refusal { .. }
+const path_example = "Give a path in n, e, s and w, as in: walk e4 n2 e"
+
+// Each word is a heading or its initial, and then a number of steps if it's more than one.
+fn parse_path(words: [Str]) -> List<Heading>? {
+  var path = List<Heading>()
+  for word in words {
+    (name, digits) = (word[..word.skip(0, letters)], word[word.skip(0, letters)..])
+    heading = try Heading.all.first_where(each => name == each.name or name == each.name[..1])
+    count = if digits.is_empty() { 1 } else { try digits.to_int() }
+    if not (1 <= count <= tandem.max_steps) { return none }
+    path.grow_by(count, heading)
+  }
+
+  if path.is_empty() { none } else { path }
+}
+
+const letters = ascii_set_where(byte => byte is 'a'..='z')

@@ -1,5 +1,7 @@
 // One pair's game on one map: what each player may do, and what each is told.
 import ./atlas { MapNumber, Puzzle }
+import ./command { FollowerMove, LeaderMove, refuse }
+import ./meadow { Heading }
 import ./pictures
 import ./rulebook
 import ./sight { Glimpse }
@@ -40,5 +42,103 @@ pub fn Game.opening(self, leader: Str, follower: Str) -> News {
       {pictures.legend()}
       Press Enter to tap for a pause and a look around.
       """,
+  }
+}
+
+// ## The leader's moves
+
+pub fn Game.play_leader(edit self, move: LeaderMove) -> News {
+  // The leader can't end a pause, or move the pair during one.
+  claim if old @run.is_paused { @run.is_paused and @run.pose == old @run.pose }
+
+  match move {
+    :map => News { leader: @leader_view() }
+    :walk(path) => @walk(path)
+    :stop => {
+      follower: Text = if @run.plan.is_empty() { "" } else { "Your leader stops." }
+      @run.drop_plan()
+      News { leader: @leader_view(), follower }
+    }
+    :home => {
+      if not @run.go_home(@puzzle.field) { refuse("Your follower has tapped. Wait for their go.") }
+      News {
+        leader: @leader_view(),
+        follower: "Your leader takes you back to the nest.\n{pictures.close_up(@glimpse())}",
+      }
+    }
+  }
+}
+
+fn Game.walk(edit self, path: [Heading]) -> News {
+  @run.extend_plan(@puzzle.field, path) catch problem {
+    match problem {
+      :blocked(step) => refuse("Step {step} of that path hits a rock, so none of it was added.")
+      :too_long => refuse("A run can't be over {tandem.max_steps} steps. Type home to start again.")
+      :ends_at_food => refuse("Your path already ends at the food. Type home to start again.")
+    }
+  }
+
+  status = if @run.is_paused {
+    "You'll set off when your follower says go."
+  } else {
+    "On your way."
+  }
+
+  News { leader: "{@leader_view()}\n{status}" }
+}
+
+// ## The follower's moves
+
+pub fn Game.play_follower(edit self, move: FollowerMove) -> News {
+  // A tap on the way is always heeded, and only go ends the pause.
+  claim if move is :tap and not old @run.has_arrived(@puzzle.field) { @run.is_paused }
+  claim if old @run.is_paused and move is not :go { @run.is_paused }
+  claim @run.pose == old @run.pose
+
+  match move {
+    :tap => @tap()
+    :go => {
+      if not @run.is_paused { refuse("You haven't asked for a pause.") }
+      @run.resume()
+      News { leader: "Your follower is ready to go on.", follower: "You're ready to go on." }
+    }
+  }
+}
+
+fn Game.tap(edit self) -> News {
+  view = pictures.close_up(@glimpse())
+  if @run.is_paused or @run.has_arrived(@puzzle.field) { return News { follower: view } }
+
+  @run.pause()
+  News {
+    leader: "Tap tap! Your follower asks for a pause, after {steps(@run.walked.size)}.",
+    follower: "You tap, and your leader waits.\n{view}\nType go when you're ready.",
+  }
+}
+
+fn steps(count: Int) -> Text { count.with_noun("step", "steps") }
+
+// ## Time
+
+pub fn Game.is_moving(self) -> Bool { @run.is_moving() }
+
+// Moves the pair one step along the leader's path, unless they're paused or at its end.
+pub fn Game.advance(edit self) -> News {
+  claim if old @run.is_paused { @run.is_paused and @run.pose == old @run.pose }
+
+  turn = @run.advance() else return News {}
+  count = @run.walked.size
+  stride = "Step {count}: {pictures.stride(turn, @glimpse())}"
+  if @run.has_arrived(@puzzle.field) {
+    return News {
+      leader: "You reach the food in {steps(count)}. Now it's up to your follower's rules.",
+      follower: "{stride}\nFood!",
+    }
+  }
+
+  if @run.is_moving() { return News { follower: stride } }
+  News {
+    leader: "You've come to the end of your path, after {steps(count)}. Where next?",
+    follower: "{stride}\nYour leader stops.",
   }
 }

@@ -1,14 +1,18 @@
 // Follow My Taps: a game for pairs of players, who connect with any line-by-line client.
 import cli
 import net
+import shared_state
 import system
 import tasks
 import server/listener
 import ./colony { Shared }
 import ./talk
 
+type Pace = Duration where it >= 1ms, "must be at least 1ms"
+
 data Options is cli.Cli {
   listen: net.Address,  // where players connect
+  pace: Pace = 1500ms,  // how long a pair takes over each step
 }
 
 // The exit code is 2 for a bad option, and 1 for any other failure.
@@ -23,7 +27,21 @@ fn main() {
       port => Console.line("listening on {options.listen.line_with_port(port)}"),
       connection => talk.handle_connection(edit connection),
       talk.send_goodbye,
+      background: () => keep_pace(options.pace),
     )
     if not has_listened { tasks.quit(1) }
+  }
+}
+
+// On each beat, every pair that's on the move takes a step.
+fn keep_pace(pace: Pace) {
+  while tasks.sleep(pace) is :woke {
+    for leader in shared_state.read(Shared, state => state.moving_leaders()) {
+      tasks.isolated(
+        () => shared_state.change(Shared, (state, tx) => state.advance(edit tx, leader))
+      ) catch why {
+        Log.line("a pair couldn't take its step: {why}")
+      }
+    }
   }
 }

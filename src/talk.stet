@@ -91,6 +91,13 @@ fn carry_out(name: Name, line: Str) -> Next {
       shared_state.change(Shared, (state, tx) => state.follow(edit tx, name, leader))
     :leave => shared_state.change(Shared, (state, tx) => state.leave(edit tx, name))
     :quit => return :hang_up
+    :blank => shared_state.change(Shared, (state, tx) => {
+      if state.is_following(name) { state.play_follower(edit tx, name, :tap) }
+    })
+    :as_leader(move) =>
+      shared_state.change(Shared, (state, tx) => state.play_leader(edit tx, name, move))
+    :as_follower(move) =>
+      shared_state.change(Shared, (state, tx) => state.play_follower(edit tx, name, move))
   }
 
   :carry_on

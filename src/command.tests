@@ -1,0 +1,17 @@
+expect parse_name(" Ann2 ") == "ann2"
+expect parse_name(each("", "ann lee", "é", "a\u{1b}[2J", "abcdefghijklmnopq")) is none
+expect parse("  WHO ") == :who
+expect parse("lead 99") == :lead(99)
+expect parse(each("who else", "lead 0", "lead 100", "lead x", "follow a.b")) fails Refusal { .. }
+
+expect parse("walk E2 north s1") == :as_leader(:walk([:east, :east, :north, :south]))
+
+test "a path has to be headings and counts" {
+  path = each("", "e0", "e-1", "e 4", "4", "up", "eé", "e1x", "e99999999999999999999")
+  expect parse("walk {path}") fails Refusal { reason: path_example }
+}
+
+test "any line is either a command or refused" (start: u8, rest: Text) {
+  verbs = ["", "walk ", "walk e", "lead ", "follow "]
+  _ = parse("{verbs[Int(start) % verbs.size]}{rest}") catch refusal { expect refusal.reason != "" }
+}
