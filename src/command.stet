@@ -1,6 +1,7 @@
 // What players can type.
 import ./atlas { MapNumber }
 import ./meadow { Heading }
+import ./rulebook { Rule }
 import ./tandem
 
 pub const max_name_size = 16
@@ -23,8 +24,8 @@ pub type Command =
   | as_leader(LeaderMove)
   | as_follower(FollowerMove)
 
-pub type LeaderMove = map | walk(List<Heading>) | stop | home
-pub type FollowerMove = tap | go
+pub type LeaderMove = map | hint | walk(List<Heading>) | stop | home
+pub type FollowerMove = tap | go | write(Rule) | erase(Int) | rules | release
 
 // Why a line wasn't carried out, in words for the player who sent it.
 pub data Refusal { reason: Text }
@@ -45,11 +46,18 @@ pub fn parse(line: Str) -> Command {
     ["leave"] => :leave
     ["quit"] => :quit
     ["map"] => :as_leader(:map)
+    ["hint"] => :as_leader(:hint)
     ["walk", ..] => :as_leader(:walk(parse_path(words[1..]) else refuse(path_example)))
     ["stop"] => :as_leader(:stop)
     ["home"] => :as_leader(:home)
     ["tap"] => :as_follower(:tap)
     ["go"] => :as_follower(:go)
+    ["turn" | "go" | "left" | "right" | "back" | "straight", ..] => {
+      :as_follower(:write(rulebook.parse_rule(words) else refuse(rule_grammar)))
+    }
+    ["erase", number] => :as_follower(:erase(number.to_int() else refuse("Give a rule's number.")))
+    ["rules"] => :as_follower(:rules)
+    ["release"] => :as_follower(:release)
     else => refuse("That isn't a command.")
   }
 }
@@ -58,6 +66,13 @@ fn parse_map_number(word: Str) -> MapNumber {
   if word.to_int() is some(number) and MapNumber.of(number) is some(valid) { return valid }
   refuse("The maps are numbered from 1 to {atlas.map_count}.")
 }
+
+pub const rule_grammar = """
+  A rule is: turn left|right|back at THING, or go straight at THING
+    THING is acorn, clover, moss, petal or twig underfoot, or rock just ahead.
+    It can end with: if MOOD, then MOOD, or both. MOOD is calm (at first), keen or wary.
+    For example: turn left at moss, or turn right at rock if calm then keen
+  """
 
 const path_example = "Give a path in n, e, s and w, as in: walk e4 n2 e"
 

@@ -12,6 +12,13 @@ test "a path has to be headings and counts" {
 }
 
 test "any line is either a command or refused" (start: u8, rest: Text) {
-  verbs = ["", "walk ", "walk e", "lead ", "follow "]
+  verbs = ["", "walk ", "walk e", "lead ", "follow ", "erase ", "turn left at "]
   _ = parse("{verbs[Int(start) % verbs.size]}{rest}") catch refusal { expect refusal.reason != "" }
 }
+
+expect parse("go") == :as_follower(:go)
+
+expect parse(each("Turn left at MOSS", "go straight at twig then keen", "back at rock"))
+  is :as_follower(:write(_))
+
+expect parse("turn left") fails Refusal { reason: rule_grammar }

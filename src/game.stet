@@ -1,13 +1,19 @@
 // One pair's game on one map: what each player may do, and what each is told.
 import ./atlas { MapNumber, Puzzle }
 import ./command { FollowerMove, LeaderMove, refuse }
-import ./meadow { Heading }
+import ./lone_ant { Trip }
+import ./meadow { Heading, Place }
 import ./pictures
-import ./rulebook
+import ./rulebook { Rulebook }
 import ./sight { Glimpse }
 import ./tandem { Tandem }
 
-pub type Game { puzzle: Frozen<Puzzle>, run: Tandem }
+pub type Game {
+  puzzle: Frozen<Puzzle>,
+  run: Tandem,
+  lesson: List<Place>? = none,  // The last route by which the pair reached the food.
+  book: Rulebook = Rulebook(),
+}
 
 // An empty text tells that player nothing.
 pub data News { leader: Text = "", follower: Text = "" }
@@ -53,6 +59,10 @@ pub fn Game.play_leader(edit self, move: LeaderMove) -> News {
 
   match move {
     :map => News { leader: @leader_view() }
+    :hint => {
+      route = pictures.overview(@puzzle.field, @puzzle.known_trip().places(), none)
+      News { leader: "This route is par, and fits in the follower's rules:\n{route}" }
+    }
     :walk(path) => @walk(path)
     :stop => {
       follower: Text = if @run.plan.is_empty() { "" } else { "Your leader stops." }
@@ -102,6 +112,19 @@ pub fn Game.play_follower(edit self, move: FollowerMove) -> News {
       @run.resume()
       News { leader: "Your follower is ready to go on.", follower: "You're ready to go on." }
     }
+    :write(rule) => {
+      if not @book.write(rule) {
+        refuse("You have all {rulebook.allowance} rules. Type erase and a number to make room.")
+      }
+
+      News { follower: @book.listing() }
+    }
+    :erase(number) => {
+      if not @book.erase(number) { refuse("There's no rule {number}.") }
+      News { follower: @book.listing() }
+    }
+    :rules => News { follower: @book.listing() }
+    :release => @release()
   }
 }
 
@@ -114,6 +137,36 @@ fn Game.tap(edit self) -> News {
     leader: "Tap tap! Your follower asks for a pause, after {steps(@run.walked.size)}.",
     follower: "You tap, and your leader waits.\n{view}\nType go when you're ready.",
   }
+}
+
+fn Game.release(self) -> News {
+  lesson = @lesson else refuse("Your leader has to show you the food first.")
+  trip = lone_ant.walk(@puzzle.field, @book)
+  verdict = "A new ant sets out by the rules alone...\n{@verdict(trip)}"
+  trail = pictures.overview(@puzzle.field, trip.places(), trip.last_ant().pose)
+  News {
+    leader: "{@book.listing()}\n{trail}\n{verdict}\nTo show another route, type home.",
+    follower: "{verdict}\n{comparison(trip.places(), lesson)}",
+  }
+}
+
+fn Game.verdict(self, trip: Trip) -> Text {
+  match trip.ending {
+    :fed => "It finds the food in {steps(trip.steps())}! Par is {@puzzle.par()}."
+    :lost => {
+      first = trip.trail.find(trip.last_ant()) else panic("the last ant is on the trail")
+      "It's lost in a loop: step {trip.steps()} has the same place, heading and mood as step {first}."
+    }
+  }
+}
+
+// Tells the follower which step to think again about, without showing it any more of the map.
+fn comparison(taken: [Place], lesson: [Place]) -> Text {
+  for index in 0..min(taken.size, lesson.size) {
+    if taken[index] != lesson[index] { return "It left your leader's route at step {index + 1}." }
+  }
+
+  "It never left your leader's route."
 }
 
 fn steps(count: Int) -> Text { count.with_noun("step", "steps") }
@@ -130,9 +183,14 @@ pub fn Game.advance(edit self) -> News {
   count = @run.walked.size
   stride = "Step {count}: {pictures.stride(turn, @glimpse())}"
   if @run.has_arrived(@puzzle.field) {
+    @lesson = @run.walked
     return News {
       leader: "You reach the food in {steps(count)}. Now it's up to your follower's rules.",
-      follower: "{stride}\nFood!",
+      follower: """
+        {stride}
+        Food! Now write up to {rulebook.allowance} rules that would bring a new ant here, and type release.
+        {command.rule_grammar}
+        """,
     }
   }
 

@@ -1,5 +1,5 @@
 // Walks a new ant by a rulebook alone.
-import ./meadow { Meadow, Pose, turned }
+import ./meadow { Meadow, Place, Pose, turned }
 import ./rulebook { Mood, Rulebook }
 
 // Everything about an ant that can change: its place, its heading and its memory.
@@ -11,6 +11,11 @@ pub type Ending = fed | lost
 pub data Trip { trail: List<Ant>, ending: Ending } where trail.size > 0
 
 pub fn Trip.steps(self) -> Size { @trail.size - 1 }
+
+pub fn Trip.last_ant(self) -> Ant { @trail[@steps()] }
+
+// Where each step landed.
+pub fn Trip.places(self) -> List<Place> { @trail[1..].map(ant => ant.pose.place) }
 
 pub fn hatch(field: Meadow) -> Ant { Ant { pose: field.start(), mood: :calm } }
 

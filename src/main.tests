@@ -152,7 +152,7 @@ test "a pair takes a step on each beat, and stops at the end of the path" {
     _ = say("ann", "walk s2 e8")
     wait(20s)
     expect hear("bob")
-      .ends_with("Step 13: Straight on, onto the food. (ahead: TWIG, right: ROCK)\nFood!\n")
+      .contains("Step 13: Straight on, onto the food. (ahead: TWIG, right: ROCK)\nFood! ")
     expect hear("ann").starts_with("You reach the food in 13 steps.")
   })
 }
@@ -191,7 +191,7 @@ test "when a tap and a path are sent at once, no step follows the tap" {
 test "only a leader sees the map or steers, and only with a follower" {
   with_server(() => {
     pair_up("ann", "bob")
-    for line in ["map", "walk e", "stop", "home"] {
+    for line in ["map", "hint", "walk e", "stop", "home"] {
       expect say("bob", line) == "! Only the leader can do that.\n"
     }
 
@@ -212,5 +212,43 @@ test "a leader can stop short, and start again from the nest" {
     expect hear("bob").ends_with("Your leader stops.\n")
     expect say("ann", "home").contains("# > . #")
     expect hear("bob").ends_with("facing up, on the nest.\n")
+  })
+}
+
+// ## Going alone
+
+fn lead_to_food(leader: Str, follower: Str) {
+  _ = say(leader, "walk e s4 e8")
+  wait(21s)
+  expect hear(follower).contains("Food!") and hear(leader).contains("You reach the food")
+}
+
+// These take 13 steps on map 1.
+const short_rules = "turn right at rock if calm then keen\nturn left at rock if keen"
+
+test "a follower is led to the food, mends its rules, and gets a lone ant there" {
+  with_server(() => {
+    pair_up("ann", "bob")
+    expect say("bob", "release") == "! Your leader has to show you the food first.\n"
+    lead_to_food("ann", "bob")
+    expect say("bob", "release") == """
+      A new ant sets out by the rules alone...
+      It's lost in a loop: step 2 has the same place, heading and mood as step 1.
+      It left your leader's route at step 2.
+
+      """
+
+    expect say("bob", "turn right at rock") == "Rules (1 of 5):\n  1. turn right at rock\n"
+    expect say("bob", "release").contains(
+      "It finds the food in 35 steps! Par is 17.\nIt left your leader's route at step 6.\n"
+    )
+    expect hear("ann").contains("1. turn right at rock\n  # # #")
+
+    expect say("bob", "erase 2") == "! There's no rule 2.\n"
+    expect say("bob", "erase 1") == "Rules (0 of 5):\n"
+    _ = say("bob", short_rules)
+    expect say("bob", "release")
+      .contains("It finds the food in 13 steps! Par is 17.\nIt never left your leader's route.\n")
+    expect hear("ann").contains("It finds the food in 13 steps!")
   })
 }
