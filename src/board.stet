@@ -1,4 +1,5 @@
 // One map's table of the best trips.
+import server/store
 import ./command { Name }
 
 pub const places = 100
@@ -23,11 +24,14 @@ pub type Board { pub readonly entries: List<Entry> = [] }
   claim @entries.size <= places
 
   // The best come first, and no pair has two places.
+  // allow(slow-guard): a board has at most 100 entries
   claim every j in 0..@entries.size {
     every i in 0..j {
       not @entries[j].score.beats(@entries[i].score) and not @entries[i].is_same_pair(@entries[j])
     }
   }
+
+pub Board is store.Row
 
 pub fn Board.new() -> Board { Board {} }
 

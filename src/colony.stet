@@ -2,6 +2,8 @@
 // be sent.
 import shared_state { KeyQueue, SharedState, Table, Tx, Visitor }
 import tasks
+import ./atlas { MapNumber }
+import ./board { Entry }
 import ./command { FollowerMove, LeaderMove, Name, refuse }
 import ./game { Game, News }
 
@@ -160,11 +162,22 @@ pub fn Colony.play_leader(edit self, edit tx: Tx, name: Name, move: LeaderMove) 
   @tell_pair(edit tx, name, news)
 }
 
-pub fn Colony.play_follower(edit self, edit tx: Tx, name: Name, move: FollowerMove) {
+// A successful trip, which has yet to be entered on its map's board.
+pub data Finish { map: MapNumber, entry: Entry }
+
+pub fn Colony.play_follower(edit self, edit tx: Tx, name: Name, move: FollowerMove) -> Finish? {
   leader = @leader_of(name)
   if leader == name { refuse("Only the follower can do that.") }
   news = @pairs.at_to_edit(leader).game.play_follower(move)
   @tell_pair(edit tx, leader, news)
+  entry = Entry { leader, follower: name, score: try news.score }
+  Finish { map: @pairs.at(leader).game.map_number(), entry }
+}
+
+// Tells the follower, and the leader too unless they left while the trip was being saved.
+pub fn Colony.announce(edit self, edit tx: Tx, entry: Entry, message: Str) {
+  @tell(edit tx, entry.follower, message)
+  if @players.at(entry.follower).leader == entry.leader { @tell(edit tx, entry.leader, message) }
 }
 
 pub fn Colony.moving_leaders(self) -> List<Name> {

@@ -19,6 +19,7 @@ pub type Command =
   | lead(MapNumber)
   | follow(Name?)
   | leave
+  | scores(MapNumber?)
   | quit
   | blank
   | as_leader(LeaderMove)
@@ -44,6 +45,8 @@ pub fn parse(line: Str) -> Command {
     ["follow"] => :follow(none)
     ["follow", name] => :follow(parse_name(name) else refuse("That isn't a name."))
     ["leave"] => :leave
+    ["scores"] => :scores(none)
+    ["scores", number] => :scores(parse_map_number(number))
     ["quit"] => :quit
     ["map"] => :as_leader(:map)
     ["hint"] => :as_leader(:hint)

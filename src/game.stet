@@ -1,5 +1,6 @@
 // One pair's game on one map: what each player may do, and what each is told.
 import ./atlas { MapNumber, Puzzle }
+import ./board { Score }
 import ./command { FollowerMove, LeaderMove, refuse }
 import ./lone_ant { Trip }
 import ./meadow { Heading, Place }
@@ -15,8 +16,8 @@ pub type Game {
   book: Rulebook = Rulebook(),
 }
 
-// An empty text tells that player nothing.
-pub data News { leader: Text = "", follower: Text = "" }
+// An empty text tells that player nothing. There's a score if a lone ant has just found the food.
+pub data News { leader: Text = "", follower: Text = "", score: Score? = none }
 
 pub fn Game.new(take puzzle: Puzzle) -> Game {
   run = Tandem(puzzle.field)
@@ -140,6 +141,19 @@ fn Game.tap(edit self) -> News {
 }
 
 fn Game.release(self) -> News {
+  // A score is the number of steps that a lone ant takes to first reach the food by these rules.
+  claim if succeeds and result.score is some(score) {
+    score.rules == @book.rules.size
+      and is_at_food(self, score.steps)
+      and every earlier in 0..score.steps { not is_at_food(self, earlier) }
+  }
+
+  // Rules that get there always earn one.
+  claim fails == (@lesson is none)
+  claim if succeeds and result.score is none {
+    every count: Int { not is_at_food(self, count) }
+  }
+
   lesson = @lesson else refuse("Your leader has to show you the food first.")
   trip = lone_ant.walk(@puzzle.field, @book)
   verdict = "A new ant sets out by the rules alone...\n{@verdict(trip)}"
@@ -147,7 +161,16 @@ fn Game.release(self) -> News {
   News {
     leader: "{@book.listing()}\n{trail}\n{verdict}\nTo show another route, type home.",
     follower: "{verdict}\n{comparison(trip.places(), lesson)}",
+    score: if trip.ending is :fed {
+      Score { steps: trip.steps(), rules: @book.rules.size }
+    } else {
+      none
+    },
   }
+}
+
+spec fn is_at_food(game: Game, count: Int) -> Bool {
+  lone_ant.ant_after(game.puzzle.field, game.book, count).pose.place == game.puzzle.field.food
 }
 
 fn Game.verdict(self, trip: Trip) -> Text {

@@ -5,32 +5,41 @@ import shared_state
 import system
 import tasks
 import server/listener
+import server/saved_state
 import ./colony { Shared }
+import ./scores { database }
 import ./talk
 
 type Pace = Duration where it >= 1ms, "must be at least 1ms"
 
 data Options is cli.Cli {
   listen: net.Address,  // where players connect
+  data: cli.File?,      // the folder that holds the scores (data by default)
   pace: Pace = 1500ms,  // how long a pair takes over each step
 }
 
-// The exit code is 2 for a bad option, and 1 for any other failure.
+// The exit code is 2 for a bad option, 3 if the data is in use, 4 if it's damaged, and 1 for any
+// other failure.
 fn main() {
   system.private_file_modes()
   options = cli.read<Options>("follow-my-taps")
-  with Shared = colony.new() {
-    has_listened = listener.serve(
-      options.listen.host,
-      options.listen.port,
-      talk.options,
-      port => Console.line("listening on {options.listen.line_with_port(port)}"),
-      connection => talk.handle_connection(edit connection),
-      talk.send_goodbye,
-      background: () => keep_pace(options.pace),
-    )
-    if not has_listened { tasks.quit(1) }
+  data: Path = options.data?.path() else "data"
+  with saved_state.Store = database.open_in(data, saved_state.Options {}), Shared = colony.new() {
+    database.upkeep().run(() => serve(options))
   }
+}
+
+fn serve(options: Options) {
+  has_listened = listener.serve(
+    options.listen.host,
+    options.listen.port,
+    talk.options,
+    port => Console.line("listening on {options.listen.line_with_port(port)}"),
+    connection => talk.handle_connection(edit connection),
+    talk.send_goodbye,
+    background: () => keep_pace(options.pace),
+  )
+  if not has_listened { tasks.quit(1) }
 }
 
 // On each beat, every pair that's on the move takes a step.

@@ -1,6 +1,8 @@
 // These tests run the real main on a simulated network and clock.
 import tasks
-import server/scenarios { checkpoint, close, send_sigterm, wait, write_bytes }
+import server/scenarios {
+  checkpoint, close, power_loss, send_sigterm, set_disk_fault, start, wait, write_bytes,
+}
 
 with scenarios
 
@@ -250,5 +252,84 @@ test "a follower is led to the food, mends its rules, and gets a lone ant there"
     expect say("bob", "release")
       .contains("It finds the food in 13 steps! Par is 17.\nIt never left your leader's route.\n")
     expect hear("ann").contains("It finds the food in 13 steps!")
+  })
+}
+
+// ## Scores
+
+// Gets a pair as far as having rules to release.
+fn prepare(leader: Str, follower: Str, written: Str) {
+  pair_up(leader, follower)
+  lead_to_food(leader, follower)
+  _ = say(follower, written)
+}
+
+test "pairs are ranked by the lone ant's trip, and the board survives a power failure" {
+  with_server(() => {
+    prepare("ann", "bob", "turn right at rock")
+    expect say("ann", "scores") == "No lone ant has found any food yet.\n"
+    expect say("bob", "release").ends_with("A new record! ann and bob take place 1 on map 1.\n")
+    expect hear("ann").ends_with("A new record! ann and bob take place 1 on map 1.\n")
+
+    prepare("cy", "di", short_rules)
+    expect say("di", "release").ends_with("cy and di take place 1 on map 1.\n")
+    expect say("bob", "release").ends_with("ann and bob stay at place 2 on map 1.\n")
+    expect say("bob", "erase 1\nrelease").ends_with("It left your leader's route at step 2.\n")
+
+    power_loss()
+    start([])
+    arrive("eve")
+    expect say("eve", "scores 1") == """
+      Shortest trips on map 1:
+        1. 13 steps, 2 rules, by cy and di
+        2. 35 steps, 1 rule, by ann and bob
+
+      """
+    expect say("eve", "scores") == "Records:\n  Map 1: 13 steps, 2 rules, by cy and di\n"
+    expect say("eve", "scores 2") == "No lone ant has found the food on map 2 yet.\n"
+  })
+}
+
+test "pairs that finish at once each get a place of their own" {
+  with_server(() => {
+    for i in 0..3 { prepare("l{i}", "f{i}", short_rules) }
+    replies = simulate(only: [], () => tasks.map_index(3, i => say("f{i}", "release")))
+    for place in 1..=3 {
+      expect replies.count(reply => reply.contains("place {place} ")) == 1
+    }
+  })
+}
+
+test "a trip that can't be saved isn't given a place, and can be tried again" {
+  with_server(() => {
+    prepare("ann", "bob", short_rules)
+    set_disk_fault(:full)
+    expect say("bob", "release").contains("! That trip may not have been saved.")
+    expect say("bob", "scores") == "No lone ant has found any food yet.\n"
+    set_disk_fault(:ok)
+    expect say("bob", "release").ends_with("take place 1 on map 1.\n")
+  })
+}
+
+test "a trip counts even if the leader drops out while it's being saved" {
+  with_server(() => {
+    prepare("ann", "bob", short_rules)
+    set_disk_fault(:slow(1s))
+    _ = say("bob", "release")
+    close("ann")
+    wait(10s)
+    expect hear("bob").ends_with("ann and bob take place 1 on map 1.\n")
+  })
+}
+
+test "whatever fails, a place that was announced is kept" {
+  with_server(() => {
+    prepare("ann", "bob", short_rules)
+    reply = simulate(() => say("bob", "release"))
+    arrive("eve")
+    records = say("eve", "scores")
+    was_saved = records == "Records:\n  Map 1: 13 steps, 2 rules, by ann and bob\n"
+    was_dropped = records == "No lone ant has found any food yet.\n"
+    expect was_saved or (was_dropped and not reply.contains("take place"))
   })
 }

@@ -7,8 +7,9 @@ import tasks
 import server/listener
 import ./atlas
 import ./colony { Shared }
-import ./command { Name, refuse }
+import ./command { FollowerMove, Name, refuse }
 import ./game { Game }
+import ./scores { database }
 
 const max_line_size = 1024
 
@@ -90,17 +91,25 @@ fn carry_out(name: Name, line: Str) -> Next {
     :follow(leader) =>
       shared_state.change(Shared, (state, tx) => state.follow(edit tx, name, leader))
     :leave => shared_state.change(Shared, (state, tx) => state.leave(edit tx, name))
+    :scores(none) => tell(name, database.state().records_in_words())
+    :scores(some(map)) => tell(name, database.state().board_in_words(map))
     :quit => return :hang_up
-    :blank => shared_state.change(Shared, (state, tx) => {
-      if state.is_following(name) { state.play_follower(edit tx, name, :tap) }
-    })
+    :blank => if shared_state.read(Shared, state => state.is_following(name)) {
+      play_follower(name, :tap)
+    }
     :as_leader(move) =>
       shared_state.change(Shared, (state, tx) => state.play_leader(edit tx, name, move))
-    :as_follower(move) =>
-      shared_state.change(Shared, (state, tx) => state.play_follower(edit tx, name, move))
+    :as_follower(move) => play_follower(name, move)
   }
 
   :carry_on
+}
+
+fn play_follower(name: Name, move: FollowerMove) {
+  finish =
+    shared_state.change(Shared, (state, tx) => state.play_follower(edit tx, name, move)) else return
+  message = scores.record(finish.map, finish.entry)
+  shared_state.change(Shared, (state, tx) => state.announce(edit tx, finish.entry, message))
 }
 
 fn tell(name: Name, message: Str) {

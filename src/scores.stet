@@ -1,0 +1,65 @@
+// The boards, which are all that the server saves.
+import server/rules
+import server/saved_state
+import server/store
+import ./atlas { MapNumber }
+import ./board { Board, Entry, Placing, Score }
+
+pub type Scores { boards: store.Table<Int, Board> = store.Table(max_rows: atlas.map_count) }
+
+pub Scores is store.Tables
+
+pub Scores is saved_state.Stored {
+  // A Board keeps its own rules.
+  fn rules(_before: Scores, _after: Scores, edit _tx: saved_state.Tx) {}
+}
+
+pub const database = saved_state.Database<Scores>.new()
+
+fn Scores.enter(edit self, map: MapNumber, entry: Entry) -> Placing {
+  var updated = @boards.get(map) else Board()
+  placing = updated.enter(entry)
+  if placing is :placed(_) { @boards.put(map, updated) }
+  placing
+}
+
+// Enters a trip, and returns what to tell the pair. A place is announced only once it's on disk.
+pub fn record(map: MapNumber, entry: Entry) -> Text {
+  placing = database.change(rules.no_caller(), (scores, _) => scores.enter(map, entry)) catch e {
+    Log.line("couldn't save a trip: {e}")
+    return "! That trip may not have been saved. The follower can release again to retry."
+  }
+
+  pair = pair_in_words(entry)
+  match placing {
+    :placed(1) => "A new record! {pair} take place 1 on map {map}."
+    :placed(place) => "{pair} take place {place} on map {map}."
+    :no_better_than_before(place) => "{pair} stay at place {place} on map {map}."
+    :unplaced => "That isn't among the best {board.places} trips on map {map}."
+  }
+}
+
+pub fn Scores.board_in_words(self, map: MapNumber) -> Text {
+  ranked = @boards.get(map) else return "No lone ant has found the food on map {map} yet."
+  var lines: List<Text> = ["Shortest trips on map {map}:"]
+  for index, entry in ranked.entries { lines.push("  {index + 1}. {entry_in_words(entry)}") }
+  lines.join("\n")
+}
+
+pub fn Scores.records_in_words(self) -> Text {
+  if @boards.size() == 0 { return "No lone ant has found any food yet." }
+  var lines: List<Text> = ["Records:"]
+  for row in @boards.all() {
+    best = row.value().entries.first() else panic("a board is saved only with an entry")
+    lines.push("  Map {row.key()}: {entry_in_words(best)}")
+  }
+
+  lines.join("\n")
+}
+
+fn pair_in_words(entry: Entry) -> Text { "{entry.leader} and {entry.follower}" }
+
+fn entry_in_words(entry: Entry) -> Text {
+  Score { steps, rules: rule_count } = entry.score
+  "{steps} steps, {rule_count.with_noun("rule", "rules")}, by {pair_in_words(entry)}"
+}
