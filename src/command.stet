@@ -14,6 +14,7 @@ fn is_name_byte(byte: u8) -> Bool { byte is 'a'..='z' | '0'..='9' }
 pub fn parse_name(line: Str) -> Name? { Name.of(line.trim().lower_ascii()) }
 
 pub type Command =
+  | help
   | who
   | games
   | lead(MapNumber)
@@ -38,6 +39,7 @@ pub fn parse(line: Str) -> Command {
   words = lowered.words().list()
   match words {
     [] => :blank
+    ["help" | "?"] => :help
     ["who"] => :who
     ["games"] => :games
     ["lead"] => :lead(1)
@@ -61,7 +63,7 @@ pub fn parse(line: Str) -> Command {
     ["erase", number] => :as_follower(:erase(number.to_int() else refuse("Give a rule's number.")))
     ["rules"] => :as_follower(:rules)
     ["release"] => :as_follower(:release)
-    else => refuse("That isn't a command.")
+    else => refuse("That isn't a command. Type help for the list.")
   }
 }
 

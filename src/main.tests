@@ -44,6 +44,7 @@ test "a typing mistake leaves the connection open, and quit closes it" {
   with_server(() => {
     arrive("ann")
     expect say("ann", "woh").starts_with("! That isn't a command.")
+    expect say("ann", "help").contains("A rule is: turn left|right|back at THING")
     reply = write_bytes("ann", "quit\n", 1s)
     expect reply.bytes() == "Goodbye.\n" and reply.is_closed()
   })

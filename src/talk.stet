@@ -9,6 +9,7 @@ import ./atlas
 import ./colony { Shared }
 import ./command { FollowerMove, Name, refuse }
 import ./game { Game }
+import ./help
 import ./scores { database }
 
 const max_line_size = 1024
@@ -32,10 +33,10 @@ fn depart(name: Name) {
 }
 
 pub fn handle_connection(edit connection: listener.Connection) {
-  connection.send("FOLLOW MY TAPS\nWhat's your name?\n")
+  connection.send(help.banner)
   visit = ask_name(edit connection)
   connection.idle_timeout = player_idle_timeout
-  tell(visit.name, "Welcome, {visit.name}.")
+  tell(visit.name, help.welcome(visit.name))
   loop {
     line = next_line(edit connection, visit.name) else return
     next = carry_out(visit.name, line) catch refusal {
@@ -81,6 +82,7 @@ type Next = carry_on | hang_up
 
 fn carry_out(name: Name, line: Str) -> Next {
   match command.parse(line) {
+    :help => tell(name, help.commands)
     :who => tell(name, shared_state.read(Shared, state => state.roll_call()))
     :games => tell(name, shared_state.read(Shared, state => state.open_games()))
     :lead(number) => {
