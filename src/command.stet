@@ -95,4 +95,11 @@ fn parse_path(words: [Str]) -> List<Heading>? {
   if path.is_empty() { none } else { path }
 }
 
+// Writes a path as a leader would type it.
+pub fn path_in_words(path: [Heading]) -> Text {
+  var legs = List<Text>()
+  for leg in path.chunks_by(heading => heading) { legs.push("{leg[0].name[..1]}{leg.size}") }
+  legs.join(" ")
+}
+
 const letters = ascii_set_where(byte => byte is 'a'..='z')

@@ -22,3 +22,5 @@ expect parse(each("Turn left at MOSS", "go straight at twig then keen", "back at
   is :as_follower(:write(_))
 
 expect parse("turn left") fails Refusal { reason: rule_grammar }
+
+expect path_in_words([:east, :east, :north, :east]) == "e2 n1 e1"

@@ -40,7 +40,7 @@ fn Game.glimpse(self) -> Glimpse { sight.glimpse(@puzzle.field, @run.pose) }
 pub fn Game.opening(self, leader: Str, follower: Str) -> News {
   News {
     leader: """
-      {follower} is right behind you. Choose a path to F, as in: walk e4 n2 e3
+      {follower} is right behind you. Choose a path to F, as in walk e4 n2 e3, or ask for a hint.
       They get {rulebook.allowance} rules, so turn only on a landmark or in front of a rock.
       """,
     follower: """
@@ -60,10 +60,7 @@ pub fn Game.play_leader(edit self, move: LeaderMove) -> News {
 
   match move {
     :map => News { leader: @leader_view() }
-    :hint => {
-      route = pictures.overview(@puzzle.field, @puzzle.known_trip().places(), none)
-      News { leader: "This route is par, and fits in the follower's rules:\n{route}" }
-    }
+    :hint => News { leader: @hint() }
     :walk(path) => @walk(path)
     :stop => {
       follower: Text = if @run.plan.is_empty() { "" } else { "Your leader stops." }
@@ -78,6 +75,14 @@ pub fn Game.play_leader(edit self, move: LeaderMove) -> News {
       }
     }
   }
+}
+
+fn Game.hint(self) -> Text {
+  trip = @puzzle.known_trip()
+  """
+    {pictures.overview(@puzzle.field, trip.places(), none)}
+    This route from the nest fits in the rules and makes par: walk {command.path_in_words(trip.path())}
+    """
 }
 
 fn Game.walk(edit self, path: [Heading]) -> News {

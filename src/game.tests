@@ -1,19 +1,12 @@
 import ./helpers { meadow_from, rulebook_from }
 
-fn headings_of(trip: Trip) -> List<Heading> {
-  var headings = List<Heading>()
-  for index in 1..trip.trail.size {
-    (from, to) = (trip.trail[index - 1].pose, trip.trail[index].pose)
-    if from.place != to.place { headings.push(to.heading) }
-  }
-
-  headings
-}
-
 test "every map can be played to par by the route in its hint" {
   puzzle = atlas.make(each(1..=atlas.map_count))
   var game = Game(puzzle)
-  _ = game.play_leader(:walk(headings_of(puzzle.known_trip())))
+  hint = game.play_leader(:hint).leader
+  :as_leader(walk) = command.parse(hint.cut_text("par: ").1 else panic("the hint has no path"))
+    else panic("the hint isn't a leader's move")
+  _ = game.play_leader(walk)
   while game.is_moving() { _ = game.advance() }
   for rule in puzzle.solution.rules { _ = game.play_follower(:write(rule)) }
   expect game.play_follower(:release).follower.contains("finds the food in {puzzle.par()} steps")

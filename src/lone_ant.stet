@@ -1,5 +1,5 @@
 // Walks a new ant by a rulebook alone.
-import ./meadow { Meadow, Place, Pose, turned }
+import ./meadow { Heading, Meadow, Place, Pose, turned }
 import ./rulebook { Mood, Rulebook }
 
 // Everything about an ant that can change: its place, its heading and its memory.
@@ -16,6 +16,17 @@ pub fn Trip.last_ant(self) -> Ant { @trail[@steps()] }
 
 // Where each step landed.
 pub fn Trip.places(self) -> List<Place> { @trail[1..].map(ant => ant.pose.place) }
+
+// The heading of each step that wasn't blocked.
+pub fn Trip.path(self) -> List<Heading> {
+  var path = List<Heading>()
+  for index in 1..@trail.size {
+    (from, to) = (@trail[index - 1].pose, @trail[index].pose)
+    if from.place != to.place { path.push(to.heading) }
+  }
+
+  path
+}
 
 pub fn hatch(field: Meadow) -> Ant { Ant { pose: field.start(), mood: :calm } }
 
