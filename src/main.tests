@@ -2,6 +2,7 @@
 import tasks
 import server/scenarios {
   checkpoint, close, power_loss, send_sigterm, set_disk_fault, start, wait, write_bytes,
+  write_bytes_until,
 }
 
 with scenarios
@@ -332,5 +333,40 @@ test "whatever fails, a place that was announced is kept" {
     was_saved = records == "Records:\n  Map 1: 13 steps, 2 rules, by ann and bob\n"
     was_dropped = records == "No lone ant has found any food yet.\n"
     expect was_saved or (was_dropped and not reply.contains("take place"))
+  })
+}
+
+// ## Players who misbehave
+
+test "a flood of lines is slowed, and each is still answered" {
+  with_server(() => {
+    arrive("ann")
+    since = checkpoint().at
+    reply = write_bytes_until(
+      "ann",
+      "who\n".repeat(100),
+      20s,
+      sofar => sofar.bytes().utf8_lossy().count("1 ant here") == 100,
+    )
+    expect reply.bytes().utf8_lossy() == "1 ant here:\n  ann\n".repeat(100)
+    expect 5900 <= checkpoint().at - since <= 6500
+  })
+}
+
+test "a leader who stops reading is dropped, and doesn't hold up the follower" {
+  with_server(() => {
+    prepare("ann", "bob", "rules")
+    for _ in 0..250 { expect say("bob", "release").contains("It's lost in a loop") }
+    wait(2m)
+    expect hear("bob").starts_with("ann left, so the game is over.")
+  })
+}
+
+test "a leader who falls too far behind is told so" {
+  with_server(() => {
+    prepare("ann", "bob", "rules")
+    for _ in 0..250 { _ = say("bob", "release") }
+    reply = write_bytes("ann", "", 5s)
+    expect reply.bytes().ends_with("You fell too far behind. Goodbye.\n") and reply.is_closed()
   })
 }

@@ -2,6 +2,7 @@
 // writes to the socket, so they stay in order and a slow client delays nobody else.
 import cores
 import net
+import rate_limit { Bucket, BucketLimit }
 import shared_state
 import tasks
 import server/listener
@@ -16,6 +17,9 @@ const max_line_size = 1024
 
 // A player may be silent for a long time while their partner thinks.
 const player_idle_timeout = 1h
+
+// Nobody types this fast. A script that does is slowed, so that it can't bury its partner in news.
+const line_rate = BucketLimit { n: 10, per: 1s, burst: 40 }
 
 pub const options: listener.Options = listener.Options {
   idle_timeout: 5m,
@@ -37,8 +41,10 @@ pub fn handle_connection(edit connection: listener.Connection) {
   visit = ask_name(edit connection)
   connection.idle_timeout = player_idle_timeout
   tell(visit.name, help.welcome(visit.name))
+  var allowance = Bucket.full(line_rate, Clock.monotonic())
   loop {
     line = next_line(edit connection, visit.name) else return
+    wait_for_turn(edit connection, edit allowance)
     next = carry_out(visit.name, line) catch refusal {
       tell(visit.name, "! {refusal.reason}")
       continue
@@ -75,6 +81,13 @@ fn next_line(edit connection: listener.Connection, name: Name) -> Text? {
       () => shared_state.read(Shared, state => state.has_output(name)),
     ) else continue
     return line.utf8_lossy()
+  }
+}
+
+fn wait_for_turn(edit connection: listener.Connection, edit allowance: Bucket) {
+  while allowance.try_take(line_rate, Clock.monotonic()) is :wait(delay) {
+    connection.flush()
+    if tasks.sleep(delay) is not :woke { fail listener.EndReason.aborted }
   }
 }
 
