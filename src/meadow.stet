@@ -79,6 +79,14 @@ pub fn Meadow.ahead(self, pose: Pose) -> Place? {
 }
 
 pub fn Meadow.sense(self, pose: Pose) -> Senses {
+  // An ant senses its own square and the one that it faces, and nothing else.
+  spec faced = pose.place.moved(pose.heading.dx, pose.heading.dy)
+
+  claim result.is_rock_ahead == (if faced is some(next) { @ground(next) is :rock } else { true })
+  claim every kind: Landmark {
+    (result.underfoot == kind) == (@ground(pose.place) == :landmark(kind))
+  }
+
   underfoot: Landmark? = if @ground(pose.place) is :landmark(landmark) { landmark } else { none }
   Senses { underfoot, is_rock_ahead: @ahead(pose) is none }
 }
