@@ -12,3 +12,21 @@
 4. As the follower, I'm shown only what's near me.
 5. Once I tap, we stay where we are until I say go.
 6. A trip is ranked by the steps that the lone ant really took, and a place on a board is lost only to a better trip, never to a worse one or a restart.
+
+## Other rules that a player would notice
+- A name is 1 to 16 letters or digits, and is lower-cased. Commands ignore case too.
+- Partners can't chat: the path is all that a leader can say.
+- A leader may walk any path that avoids rocks, even one that no rules could follow. A path that hits a rock is refused whole, and one that crosses the food ends there.
+- The meadow's edge counts as rock. A lone ant's step into a rock goes nowhere, but counts.
+- The follower can write rules at any time, but can release an ant only after the pair has reached the food. There's no limit on releases.
+- A rule for the same thing and the same `if` replaces the earlier one.
+- After a release, the leader sees the rules and the ant's trail. The follower learns only how the trip ended, at which step, and where it left the last route to the food.
+- `home` keeps the follower's rules, and is refused during a pause. At the food, a tap only looks around.
+- Par is the length of the route that the map was made from, and is usually not the best. `hint` shows it, at no cost.
+- A map's number always gives the same map, because the boards are saved by number.
+- A board has 100 places. A pair is a leader's name and a follower's, so swapping roles makes a new pair.
+- If either player leaves or is disconnected, the game ends for both. A restart ends every game, and keeps only the boards.
+- A line that isn't a command is refused, and the connection stays open. Every refusal begins with `!`.
+- A run has at most 1,000 steps, and a list of players shows the first 50.
+- After a burst of 40 lines, a player's lines are read at 10 a second.
+- A connection is closed after a line of over 1,024 bytes, after an hour's silence (five minutes before it has a name), or when it falls 64 KB behind in reading.

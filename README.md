@@ -1,3 +1,54 @@
 # Follow My Taps
 
-A partnership game where one ant leads another to food, and the follower must boil the trip down to a few rules for going alone. It's a TCP server for any line-by-line client.
+A game for two, over TCP. One ant leads another to food. The leader sees the whole map and chooses the path. The follower sees only what's near, and can tap for a pause. Then the follower boils the trip down to five rules, and the server walks a new ant by those alone. Pairs compete for the shortest trip on each of 99 maps.
+
+## Running it
+
+    stet build
+    tmp/main --listen 127.0.0.1:7000
+
+Each player connects with a line-by-line client, as in `nc 127.0.0.1 7000`, and types a name. `help` lists the commands. Scores are saved in `data`, or the folder given by `--data`. A pair takes a step every 1.5 seconds, which `--pace 1s` changes.
+
+## A first game
+
+Ann types `lead 1` and sees the map, of which this is a corner. She's the `>`, `F` is the food, `#` is rock, and the small letters are landmarks.
+
+    # > . # . . . . . . c .
+    # . . . . . . . c . m .
+    # . . . # # # . # . . #
+    # m . . . c . . c . . m
+    # . . . . . . . . . F t
+    # # # # # # # # # # # #
+
+Bob types `follow ann`, and Ann sets off with `walk e s4 e8`. Bob is told of each step as it happens, and can press Enter to stop and look around, and then type `go`.
+
+    Step 1: Straight on, onto bare earth. (ahead: ROCK)
+    Step 2: Turn right, onto bare earth.
+
+They turned right at the first rock and left at the second, so the new ant has to remember which is which. Its memory is a mood: calm at first, or keen, or wary. At the food, Bob types:
+
+    turn right at rock if calm then keen
+    turn left at rock if keen
+    release
+
+The lone ant finds the food in 13 steps, which beats the par of 17, and `scores 1` shows the pair's place.
+
+## The lone ant's rules
+
+A rule is `turn left`, `turn right`, `turn back` or `go straight`, then `at` a landmark underfoot (acorn, clover, moss, petal or twig) or a `rock` just ahead. `if MOOD` limits it to one mood, and `then MOOD` changes the mood.
+
+The ant leaves the nest calm and facing east. On each step it obeys one rule at most, and then moves forward if it can. A landmark's rule beats a rock's, and then a rule with an `if` beats one without. Fewer steps win, then fewer rules, then whoever was first.
+
+## What's proved
+
+- The lone ant turns or changes mood only as a written rule says, going by its mood, the landmark under it and whether it faces a rock. A rulebook never has more than five rules.
+- Every walk ends. An ant is called lost only when its place, heading and mood all repeat, and such an ant would never have found the food.
+- A score is the number of steps that the rules take to first reach the food, and rules that get there always earn one.
+- The follower's view doesn't depend on anything more than two squares away.
+- Once the follower taps on the way, no move of the leader's and no passing of time moves the pair, and only `go` ends the pause.
+- A board is in order, with one place for each pair, and a place is lost only to a better trip.
+
+## What's checked or only tested
+
+- That a map has a route within five rules is checked each time the map is made, and it's proved that no map skips the check. A test makes all 99, and plays each to par.
+- The rest is only tested: reading commands and rules, the wording and pictures, that the follower is sent nothing else of the map, pairing and roles, that each command reaches the right game, and that an announced place survives a crash or a power failure.
