@@ -44,11 +44,11 @@ The ant leaves the nest calm and facing east. On each step it obeys one rule at 
 - The lone ant turns or changes mood only as a written rule says, going by its mood, the landmark under it and whether it faces a rock. A rulebook never has more than five rules.
 - Every walk ends. An ant is called lost only when its place, heading and mood all repeat, and such an ant would never have found the food.
 - A score is the number of steps that the rules take to first reach the food, and rules that get there always earn one.
-- The follower's view doesn't depend on anything more than two squares away.
+- The follower's view doesn't depend on anything outside the five-by-five square around it.
 - Once the follower taps on the way, no move of the leader's and no passing of time moves the pair, and only `go` ends the pause.
 - A board is in order, with one place for each pair, and a place is lost only to a better trip.
 
 ## What's checked or only tested
 
 - That a map has a route within five rules is checked each time the map is made, and it's proved that no map skips the check. A test makes all 99, and plays each to par.
-- The rest is only tested: reading commands and rules, the wording and pictures, that the follower is sent nothing else of the map, pairing and roles, that each command reaches the right game, and that an announced place survives a crash or a power failure.
+- The rest is only tested: reading commands and rules, the wording and pictures, that the follower is sent nothing else of the map, pairing and roles, that each command reaches the right game and each score the right board, and that an announced place survives a crash or a power failure.
