@@ -28,7 +28,12 @@ pub fn Trip.path(self) -> List<Heading> {
   path
 }
 
-pub fn hatch(field: Meadow) -> Ant { Ant { pose: field.start(), mood: :calm } }
+pub fn hatch(field: Meadow) -> Ant {
+  // A new ant knows nothing of where the food is.
+  claim result.pose.place == field.nest and result.pose.heading is :east and result.mood is :calm
+
+  Ant { pose: field.start(), mood: :calm }
+}
 
 // The ant turns as its rules say, and then steps forward. If it's blocked, the step is wasted.
 pub fn step(field: Meadow, book: Rulebook, ant: Ant) -> Ant {

@@ -24,6 +24,14 @@ pub fn Rulebook.new() -> Rulebook { Rulebook {} }
 // ## Following the rules
 
 fn Trigger.is_met(self, senses: Senses, mood: Mood) -> Bool {
+  claim if @mood is some(needed) and needed != mood {
+    not result
+  } else if @cue is :underfoot(landmark) {
+    result == (senses.underfoot is some(felt) and felt == landmark)
+  } else {
+    result == senses.is_rock_ahead
+  }
+
   is_sensed = match @cue {
     :rock_ahead => senses.is_rock_ahead
     :underfoot(landmark) => senses.underfoot == landmark
@@ -32,10 +40,17 @@ fn Trigger.is_met(self, senses: Senses, mood: Mood) -> Bool {
   is_sensed and (@mood is none or @mood == mood)
 }
 
-// A landmark's rule beats a rock's. For the same cue, a rule that names a mood beats one that
-// doesn't.
 fn Trigger.precedence(self) -> Int {
   (if @cue is :rock_ahead { 0 } else { 2 }) + (if @mood is none { 0 } else { 1 })
+}
+
+// A landmark's rule beats a rock's. For the same cue, a rule that names a mood beats one that
+// doesn't.
+pub proof fn which_rule_wins(a: Trigger, b: Trigger) {
+  claim if a.cue is :underfoot(_) and b.cue is :rock_ahead { a.precedence() > b.precedence() }
+  claim if a.cue == b.cue and a.mood is not none and b.mood is none {
+    a.precedence() > b.precedence()
+  }
 }
 
 // Two rules never tie, so the order in which they were written doesn't matter.
@@ -85,6 +100,11 @@ pub fn Rulebook.write(edit self, rule: Rule) -> Bool {
   claim every other in old @rules { other.trigger == rule.trigger or @rules.has(other) }
   claim every other in @rules { other == rule or (old @rules).has(other) }
 
+  // Every rule keeps its number, which is what the follower erases it by.
+  claim every i in 0..(old @rules).size {
+    i < @rules.size and @rules[i].trigger == (old @rules)[i].trigger
+  }
+
   if @rules.find_where(other => other.trigger == rule.trigger) is some(index) {
     @rules[index] = rule
     return true
@@ -97,6 +117,16 @@ pub fn Rulebook.write(edit self, rule: Rule) -> Bool {
 
 // Rules are numbered from 1. Returns false if there's no such rule.
 pub fn Rulebook.erase(edit self, number: Int) -> Bool {
+  // Just that rule goes, and the others keep their order.
+  claim result == (1 <= number <= (old @rules).size)
+  claim @rules
+    == if result { (old @rules)[..number - 1] + (old @rules)[number..] } else { old @rules }
+
+  // No rule is left for the same thing and mood, so an ant can't go on obeying it.
+  claim if result {
+    every rule in @rules { rule.trigger != (old @rules)[number - 1].trigger }
+  }
+
   if not (1 <= number <= @rules.size) { return false }
   _ = @rules.remove(number - 1)
   true

@@ -57,3 +57,10 @@ test "a full rulebook takes a replacement, but nothing new until a rule is erase
       5. turn back at rock
     """
 }
+
+test "erasing takes out the rule with that number" {
+  lines = ["left at acorn", "right at moss", "back at rock"]
+  (number, kept) = each((1, [1, 2]), (2, [0, 2]), (3, [0, 1]))
+  var book = rulebook_from(lines)
+  expect book.erase(number) and book == rulebook_from(kept.map(index => lines[index]))
+}
