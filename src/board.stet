@@ -17,6 +17,9 @@ pub fn Score.beats(self, other: Score) -> Bool {
 pub data Entry { leader: Name, follower: Name, score: Score }
 
 fn Entry.is_same_pair(self, other: Entry) -> Bool {
+  // A new partner makes a new pair, and so does swapping roles.
+  claim result == ((@leader, @follower) == (other.leader, other.follower))
+
   @leader == other.leader and @follower == other.follower
 }
 
@@ -62,6 +65,24 @@ pub fn Board.enter(edit self, entry: Entry) -> Placing {
   claim every i in 0..min((old @entries).size, places - 1) {
     (old @entries)[i].is_same_pair(entry) or @entries.has((old @entries)[i])
   }
+
+  // The trip goes in at its place, and the other pairs stay as they were, in the same order.
+  spec others = (old @entries).filter(other => not other.is_same_pair(entry))
+
+  claim if result is :placed(place) {
+    place - 1 <= others.size
+      and @entries == (others[..place - 1] + [entry] + others[place - 1..]).first_items(places)
+  }
+
+  // So nothing appears that wasn't entered.
+  claim every listed in @entries { listed == entry or (old @entries).has(listed) }
+
+  // A pair that has done as well before is told the place that it holds.
+  claim if result is :no_better_than_before(place) {
+    1 <= place <= @entries.size and @entries[place - 1].is_same_pair(entry)
+  }
+
+  claim if result is :unplaced { not @entries.any(other => other.is_same_pair(entry)) }
 
   own = @entries.find_where(other => other.is_same_pair(entry))
   if own is some(index) and not entry.score.beats(@entries[index].score) {
