@@ -96,3 +96,16 @@ pub fn Board.enter(edit self, entry: Entry) -> Placing {
   @entries.truncate(places)
   :placed(index + 1)
 }
+
+// Returns the board as it would be once the trip had been entered.
+pub fn Board.with_entry(self, entry: Entry) -> Board {
+  var updated = copy self
+  _ = updated.enter(entry)
+  updated
+}
+
+// Whether entering one trip, or none, turns `before` into this board.
+pub fn Board.follows_from(self, before: Board) -> Bool {
+  self == before
+    or @entries.any(entry => not before.entries.has(entry) and self == before.with_entry(entry))
+}

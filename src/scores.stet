@@ -10,18 +10,34 @@ pub type Scores { boards: store.Table<Int, Board> = store.Table(max_rows: atlas.
 pub Scores is store.Tables
 
 pub Scores is saved_state.Stored {
-  // A Board keeps its own rules.
-  fn rules(_before: Scores, _after: Scores, edit _tx: saved_state.Tx) {}
+  // A board is never removed, and changes only as `Board.enter` changes it.
+  fn rules(before: Scores, after: Scores, edit tx: saved_state.Tx) {
+    is_entered = after.boards.all_changes(before.boards, (_, old_board, new_board) => {
+      new_board is some(ranked) and ranked.follows_from(old_board else Board())
+    })
+
+    kept_is_entered = tx.keeps_rule("a board changes only by entering a trip", is_entered)
+    proved require kept_is_entered
+  }
 }
 
 pub const database = saved_state.Database<Scores>.new()
 
 fn Scores.enter(edit self, map: MapNumber, entry: Entry) -> Placing {
+  // The trip is entered on that map's board, and no other board changes.
+  claim board_of(self, map) == board_of(old self, map).with_entry(entry)
+  claim @boards.differs_only_at(old @boards, map)
+
+  // The place that's returned is the one that's saved.
+  claim if result is :placed(place) { board_of(self, map).entries.get(place - 1) == entry }
+
   var updated = @boards.get(map) else Board()
   placing = updated.enter(entry)
   if placing is :placed(_) { @boards.put(map, updated) }
   placing
 }
+
+spec fn board_of(scores: Scores, map: MapNumber) -> Board { scores.boards.row(map) else Board() }
 
 // Enters a trip, and returns what to tell the pair. A place is announced only once it's on disk.
 pub fn record(map: MapNumber, entry: Entry) -> Text {
