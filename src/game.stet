@@ -15,6 +15,8 @@ pub type Game {
   lesson: List<Place>? = none,  // The last route by which the pair reached the food.
   book: Rulebook = Rulebook(),
 }
+  // The pair's path goes from the nest one square at a time, and never onto a rock.
+  claim @run.is_sound(@puzzle.field)
 
 // An empty text tells that player nothing. There's a score if a lone ant has just found the food.
 pub data News { leader: Text = "", follower: Text = "", score: Score? = none }
