@@ -18,10 +18,22 @@ pub type Game {
   // The pair's path goes from the nest one square at a time, and never onto a rock.
   claim @run.is_sound(@puzzle.field)
 
+  // A lesson, which is what lets the follower release an ant, is a whole route to the food.
+  claim if @lesson is some(route) {
+    tandem.is_route(@puzzle.field, route) and route.last() == @puzzle.field.food
+  }
+
+  // Only a step makes a lesson, only the follower changes the rules, and nothing changes the map.
+  claim every method except [advance] { @lesson == old @lesson }
+  claim every method except [play_follower] { @book == old @book }
+  claim every method { identical(@puzzle, old @puzzle) }
+
 // An empty text tells that player nothing. There's a score if a lone ant has just found the food.
 pub data News { leader: Text = "", follower: Text = "", score: Score? = none }
 
 pub fn Game.new(take puzzle: Puzzle) -> Game {
+  claim result.lesson is none and result.book.rules.is_empty()
+
   run = Tandem(puzzle.field)
   Game { puzzle: Frozen.of(puzzle), run }
 }
@@ -112,6 +124,30 @@ pub fn Game.play_follower(edit self, move: FollowerMove) -> News {
   claim if move is :tap and not old @run.has_arrived(@puzzle.field) { @run.is_paused }
   claim if old @run.is_paused and move is not :go { @run.is_paused }
   claim @run.pose == old @run.pose
+
+  // The rules change only as the follower asks.
+  spec written = old @book.rules
+
+  claim match move {
+    :write(rule) if succeeds => @book.rules.has(rule)
+      and every other in written { other.trigger == rule.trigger or @book.rules.has(other) }
+      and every other in @book.rules { other == rule or written.has(other) }
+    :erase(number) if succeeds =>
+      1 <= number <= written.size and @book.rules == written[..number - 1] + written[number..]
+    else => @book.rules == written
+  }
+
+  // A move is refused only for these reasons.
+  claim fails == match move {
+    :tap | :rules => false
+    :go => not old @run.is_paused
+    :write(rule) =>
+      written.size == rulebook.allowance and written.all(other => other.trigger != rule.trigger)
+    :erase(number) => not (1 <= number <= written.size)
+    :release => @lesson is none
+  }
+
+  claim if move is :go { not @run.is_paused }
 
   match move {
     :tap => @tap()
@@ -208,6 +244,21 @@ pub fn Game.is_moving(self) -> Bool { @run.is_moving() }
 // Moves the pair one step along the leader's path, unless they're paused or at its end.
 pub fn Game.advance(edit self) -> News {
   claim if old @run.is_paused { @run.is_paused and @run.pose == old @run.pose }
+
+  // The lesson is the route just walked if this step reaches the food, and otherwise stays as it
+  // is.
+  claim if old @run.is_moving() and @run.pose.place == @puzzle.field.food {
+    @lesson == @run.walked
+  } else {
+    @lesson == old @lesson
+  }
+
+  // A pair that's free to move takes the next step of its plan.
+  claim if old @run.is_moving() {
+    [@run.pose] + @run.plan == old @run.plan
+  } else {
+    @run == old @run
+  }
 
   turn = @run.advance() else return News {}
   count = @run.walked.size

@@ -257,6 +257,46 @@ test "a follower is led to the food, mends its rules, and gets a lone ant there"
   })
 }
 
+test "there's no release until the pair has reached the food" {
+  with_server(() => {
+    pair_up("ann", "bob")
+    _ = say("bob", short_rules)
+    _ = say("ann", "walk e s4 e7")
+    wait(30s)
+    expect hear("bob").ends_with("(ahead: the food, right: ROCK)\nYour leader stops.\n")
+    expect say("bob", "release") == "! Your leader has to show you the food first.\n"
+
+    _ = say("ann", "walk e")
+    wait(2s)
+    expect say("bob", "release").contains("It finds the food in 13 steps!")
+  })
+}
+
+test "at the food a tap only looks, and home keeps the follower's rules and right to release" {
+  with_server(() => {
+    prepare("ann", "bob", short_rules)
+    expect say("bob", "tap").ends_with("facing up, on the food.\n") and hear("ann") == ""
+    _ = say("ann", "home")
+    expect hear("bob").starts_with("Your leader takes you back to the nest.")
+    expect say("bob", "rules") == """
+      Rules (2 of 5):
+        1. turn right at rock if calm then keen
+        2. turn left at rock if keen
+
+      """
+    expect say("bob", "release").contains("It finds the food in 13 steps!")
+  })
+}
+
+test "the lone ant no longer obeys a rule that was erased" {
+  with_server(() => {
+    prepare("ann", "bob", "right at rock if calm then keen\nleft at rock\nback at rock if keen")
+    expect say("bob", "release").contains("It's lost in a loop")
+    expect say("bob", "erase 3").ends_with("2. turn left at rock\n")
+    expect say("bob", "release").contains("It finds the food in 13 steps!")
+  })
+}
+
 // ## Scores
 
 // Gets a pair as far as having rules to release.
