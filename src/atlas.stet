@@ -46,6 +46,8 @@ const scout_count = 300
 const min_detour = 4
 
 pub fn make(number: MapNumber) -> Puzzle {
+  claim result.number == number
+
   level: Level = if number <= last_gentle_map { :gentle } else { :tricky }
   var rng = random.new(number)
   loop {

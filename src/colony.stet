@@ -2,10 +2,9 @@
 // be sent.
 import shared_state { KeyQueue, SharedState, Table, Tx, Visitor }
 import tasks
-import ./atlas { MapNumber }
-import ./board { Entry }
 import ./command { FollowerMove, LeaderMove, Name, refuse }
 import ./game { Game, News }
+import ./scores { Finish }
 
 const max_outbox_size = 64 << 10  // A player who falls further behind than this is disconnected.
 const max_listed = 50
@@ -162,22 +161,18 @@ pub fn Colony.play_leader(edit self, edit tx: Tx, name: Name, move: LeaderMove) 
   @tell_pair(edit tx, name, news)
 }
 
-// A successful trip, which has yet to be entered on its map's board.
-pub data Finish { map: MapNumber, entry: Entry }
-
 pub fn Colony.play_follower(edit self, edit tx: Tx, name: Name, move: FollowerMove) -> Finish? {
   leader = @leader_of(name)
   if leader == name { refuse("Only the follower can do that.") }
   news = @pairs.at_to_edit(leader).game.play_follower(move)
   @tell_pair(edit tx, leader, news)
-  entry = Entry { leader, follower: name, score: try news.score }
-  Finish { map: @pairs.at(leader).game.map_number(), entry }
+  Finish { leader, follower: name, feat: try news.feat }
 }
 
 // Tells the follower, and the leader too unless they left while the trip was being saved.
-pub fn Colony.announce(edit self, edit tx: Tx, entry: Entry, message: Str) {
-  @tell(edit tx, entry.follower, message)
-  if @players.at(entry.follower).leader == entry.leader { @tell(edit tx, entry.leader, message) }
+pub fn Colony.announce(edit self, edit tx: Tx, finish: Finish, message: Str) {
+  @tell(edit tx, finish.follower, message)
+  if @players.at(finish.follower).leader == finish.leader { @tell(edit tx, finish.leader, message) }
 }
 
 pub fn Colony.moving_leaders(self) -> List<Name> {

@@ -28,8 +28,13 @@ pub type Game {
   claim every method except [play_follower] { @book == old @book }
   claim every method { identical(@puzzle, old @puzzle) }
 
-// An empty text tells that player nothing. There's a score if a lone ant has just found the food.
-pub data News { leader: Text = "", follower: Text = "", score: Score? = none }
+// A score, with the map that it was earned on. Only a release makes one, and the boards take
+// nothing else.
+pub type Feat { pub readonly map: MapNumber, pub readonly score: Score, game: ProofOnly<Game> }
+  claim @map == @game.puzzle.number and @game.lesson is not none and is_score_of(@game, @score)
+
+// An empty text tells that player nothing. There's a feat if a lone ant has just found the food.
+pub data News { leader: Text = "", follower: Text = "", feat: Feat? = none }
 
 pub fn Game.new(take puzzle: Puzzle) -> Game {
   claim result.lesson is none and result.book.rules.is_empty()
@@ -149,6 +154,15 @@ pub fn Game.play_follower(edit self, move: FollowerMove) -> News {
 
   claim if move is :go { not @run.is_paused }
 
+  // Only a release earns a score, and it does whenever the rules get an ant to the food.
+  claim if succeeds and result.feat is some(feat) {
+    move is :release and feat.map == @puzzle.number and is_score_of(self, feat.score)
+  }
+
+  claim if succeeds and move is :release and result.feat is none {
+    every count: Int { not is_at_food(self, count) }
+  }
+
   match move {
     :tap => @tap()
     :go => {
@@ -184,16 +198,13 @@ fn Game.tap(edit self) -> News {
 }
 
 fn Game.release(self) -> News {
-  // A score is the number of steps that a lone ant takes to first reach the food by these rules.
-  claim if succeeds and result.score is some(score) {
-    score.rules == @book.rules.size
-      and is_at_food(self, score.steps)
-      and every earlier in 0..score.steps { not is_at_food(self, earlier) }
+  claim if succeeds and result.feat is some(feat) {
+    feat.map == @puzzle.number and is_score_of(self, feat.score)
   }
 
   // Rules that get there always earn one.
   claim fails == (@lesson is none)
-  claim if succeeds and result.score is none {
+  claim if succeeds and result.feat is none {
     every count: Int { not is_at_food(self, count) }
   }
 
@@ -204,12 +215,20 @@ fn Game.release(self) -> News {
   News {
     leader: "{@book.listing()}\n{trail}\n{verdict}\nTo show another route, type home.",
     follower: "{verdict}\n{comparison(trip.places(), lesson)}",
-    score: if trip.ending is :fed {
-      Score { steps: trip.steps(), rules: @book.rules.size }
+    feat: if trip.ending is :fed {
+      score = Score { steps: trip.steps(), rules: @book.rules.size }
+      Feat { map: @puzzle.number, score, game: proof_only(self) }
     } else {
       none
     },
   }
+}
+
+// A score is the number of steps that a lone ant takes to first reach the food by these rules.
+spec fn is_score_of(game: Game, score: Score) -> Bool {
+  score.rules == game.book.rules.size
+    and is_at_food(game, score.steps)
+    and every earlier in 0..score.steps { not is_at_food(game, earlier) }
 }
 
 spec fn is_at_food(game: Game, count: Int) -> Bool {
@@ -245,8 +264,7 @@ pub fn Game.is_moving(self) -> Bool { @run.is_moving() }
 pub fn Game.advance(edit self) -> News {
   claim if old @run.is_paused { @run.is_paused and @run.pose == old @run.pose }
 
-  // The lesson is the route just walked if this step reaches the food, and otherwise stays as it
-  // is.
+  // Only a step that reaches the food makes a new lesson.
   claim if old @run.is_moving() and @run.pose.place == @puzzle.field.food {
     @lesson == @run.walked
   } else {

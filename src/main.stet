@@ -6,9 +6,15 @@ import system
 import tasks
 import server/listener
 import server/saved_state
+import ./atlas
+import ./board
 import ./colony { Shared }
 import ./scores { database }
 import ./talk
+
+// Nothing gets onto a board except a trip that was earned, on the map that has that number.
+claim never uses board.Board.enter except [scores.Scores.enter, board.Board.follows_from]
+claim never uses atlas.Puzzle.checked except [atlas.make]
 
 type Pace = Duration where it >= 1ms, "must be at least 1ms"
 

@@ -332,6 +332,35 @@ test "pairs are ranked by the lone ant's trip, and the board survives a power fa
   })
 }
 
+test "each trip goes on the board of its own map, while other pairs play other maps" {
+  with_server(() => {
+    prepare("ann", "bob", short_rules)
+    for name in ["cy", "di"] { arrive(name) }
+    _ = say("cy", "lead 2")
+    _ = say("di", "follow cy\nturn left at petal\nturn back at rock")
+    _ = say("cy", "walk e11 n")
+    wait(20s)
+    (on_1, on_2) =
+      simulate(only: [], () => tasks.all(() => say("bob", "release"), () => say("di", "release")))
+    expect on_1.ends_with("A new record! ann and bob take place 1 on map 1.\n")
+    expect on_2.ends_with("A new record! cy and di take place 1 on map 2.\n")
+
+    power_loss()
+    start([])
+    arrive("eve")
+    expect say("eve", "scores 1")
+      == "Shortest trips on map 1:\n  1. 13 steps, 2 rules, by ann and bob\n"
+    expect say("eve", "scores 2")
+      == "Shortest trips on map 2:\n  1. 16 steps, 2 rules, by cy and di\n"
+    expect say("eve", "scores") == """
+      Records:
+        Map 1: 13 steps, 2 rules, by ann and bob
+        Map 2: 16 steps, 2 rules, by cy and di
+
+      """
+  })
+}
+
 test "pairs that finish at once each get a place of their own" {
   with_server(() => {
     for i in 0..3 { prepare("l{i}", "f{i}", short_rules) }

@@ -4,6 +4,8 @@ import server/saved_state
 import server/store
 import ./atlas { MapNumber }
 import ./board { Board, Entry, Placing, Score }
+import ./command { Name }
+import ./game { Feat }
 
 pub type Scores { boards: store.Table<Int, Board> = store.Table(max_rows: atlas.map_count) }
 
@@ -23,30 +25,42 @@ pub Scores is saved_state.Stored {
 
 pub const database = saved_state.Database<Scores>.new()
 
-fn Scores.enter(edit self, map: MapNumber, entry: Entry) -> Placing {
-  // The trip is entered on that map's board, and no other board changes.
+// A pair's successful trip, which has yet to be entered on its map's board.
+pub data Finish { leader: Name, follower: Name, feat: Feat }
+
+fn Finish.entry(self) -> Entry {
+  claim result.leader == @leader and result.follower == @follower and result.score == @feat.score
+
+  Entry { leader: @leader, follower: @follower, score: @feat.score }
+}
+
+fn Scores.enter(edit self, finish: Finish) -> Placing {
+  spec map = finish.feat.map
+  spec entry = finish.entry()
+
+  // The trip is entered on the board of the map that it was earned on, and no other board changes.
   claim board_of(self, map) == board_of(old self, map).with_entry(entry)
   claim @boards.differs_only_at(old @boards, map)
 
   // The place that's returned is the one that's saved.
   claim if result is :placed(place) { board_of(self, map).entries.get(place - 1) == entry }
 
-  var updated = @boards.get(map) else Board()
-  placing = updated.enter(entry)
-  if placing is :placed(_) { @boards.put(map, updated) }
+  var updated = @boards.get(finish.feat.map) else Board()
+  placing = updated.enter(finish.entry())
+  if placing is :placed(_) { @boards.put(finish.feat.map, updated) }
   placing
 }
 
 spec fn board_of(scores: Scores, map: MapNumber) -> Board { scores.boards.row(map) else Board() }
 
 // Enters a trip, and returns what to tell the pair. A place is announced only once it's on disk.
-pub fn record(map: MapNumber, entry: Entry) -> Text {
-  placing = database.change(rules.no_caller(), (scores, _) => scores.enter(map, entry)) catch e {
+pub fn record(finish: Finish) -> Text {
+  placing = database.change(rules.no_caller(), (scores, _) => scores.enter(finish)) catch e {
     Log.line("couldn't save a trip: {e}")
     return "! That trip may not have been saved. The follower can release again to retry."
   }
 
-  pair = pair_in_words(entry)
+  (pair, map) = (pair_in_words(finish.entry()), finish.feat.map)
   match placing {
     :placed(1) => "A new record! {pair} take place 1 on map {map}."
     :placed(place) => "{pair} take place {place} on map {map}."

@@ -123,8 +123,8 @@ fn carry_out(name: Name, line: Str) -> Next {
 fn play_follower(name: Name, move: FollowerMove) {
   finish =
     shared_state.change(Shared, (state, tx) => state.play_follower(edit tx, name, move)) else return
-  message = scores.record(finish.map, finish.entry)
-  shared_state.change(Shared, (state, tx) => state.announce(edit tx, finish.entry, message))
+  message = scores.record(finish)
+  shared_state.change(Shared, (state, tx) => state.announce(edit tx, finish, message))
 }
 
 fn tell(name: Name, message: Str) {
