@@ -1,4 +1,6 @@
 // One pair's game on one map: what each player may do, and what each is told.
+part privacy
+
 import ./atlas { MapNumber, Puzzle }
 import ./board { Score }
 import ./command { FollowerMove, LeaderMove, refuse }
@@ -76,6 +78,9 @@ pub fn Game.opening(self, leader: Str, follower: Str) -> News {
 pub fn Game.play_leader(edit self, move: LeaderMove) -> News {
   // The leader can't end a pause, or move the pair during one.
   claim if old @run.is_paused { @run.is_paused and @run.pose == old @run.pose }
+
+  // The follower isn't told of a path, or that the leader has looked at the map.
+  claim if succeeds and move is :map | :hint | :walk(_) { result.follower == "" }
 
   match move {
     :map => News { leader: @leader_view() }
@@ -247,11 +252,17 @@ fn Game.verdict(self, trip: Trip) -> Text {
 
 // Tells the follower which step to think again about, without showing it any more of the map.
 fn comparison(taken: [Place], lesson: [Place]) -> Text {
+  step = first_stray_step(taken, lesson) else return "It never left your leader's route."
+  "It left your leader's route at step {step}."
+}
+
+// Steps count from 1.
+fn first_stray_step(taken: [Place], lesson: [Place]) -> Int? {
   for index in 0..min(taken.size, lesson.size) {
-    if taken[index] != lesson[index] { return "It left your leader's route at step {index + 1}." }
+    if taken[index] != lesson[index] { return index + 1 }
   }
 
-  "It never left your leader's route."
+  none
 }
 
 fn steps(count: Int) -> Text { count.with_noun("step", "steps") }

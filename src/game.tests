@@ -23,37 +23,40 @@ test "a sixth rule is refused" {
 
 type Event = leader(LeaderMove) | follower(FollowerMove) | beat
 
-// Returns all that the follower is told, after it has been led to the food once.
-fn follower_transcript(picture: [Str], events: [Event]) -> Text {
+// Returns all that the follower hears, refusals included.
+fn follower_transcript(picture: [Str], events: [Event]) -> List<Heard> {
   field = meadow_from(picture)
   var game = Game(Puzzle.checked(1, field, Rulebook()) else panic("the food is straight ahead"))
-  var heard = game.opening("ann", "bob").follower
-  lesson: List<Event> = [:leader(:walk([:east, :east])), :beat, :beat, :leader(:home)]
-  for event in lesson + events {
-    news = match event {
-      :leader(move) => game.play_leader(move)
-      :follower(move) => game.play_follower(move)
-      :beat => game.advance()
-    } catch _ {
-      continue
-    }
-
-    heard.add(news.follower)
+  var heard: List<Heard> = [:news(game.opening("ann", "bob").follower)]
+  for event in events {
+    heard.push(match event {
+      :leader(move) => hear_leader_move(edit game, move)
+      :follower(move) => hear_own_move(edit game, move)
+      :beat => :news(game.advance().follower)
+    })
   }
 
   heard
 }
 
+// Rocks keep the ants to the top left corner, where these two are the same.
+const plain_map = ["N.F#.....", "m.t#.....", "####.....", ".........", "........."]
+const busy_map = ["N.F#.m#pc", "m.t#.#.a.", "####.t...", ".....c#..", "mt#ap.m.#"]
+
 test "whatever is played, the follower can't tell apart maps that only differ far away" (
   events: List<Event>,
+  has_seen_food: Bool,
 ) {
-  // Rocks keep the ants to the top left corner.
-  expect follower_transcript(
-    ["N.F#.....", "m.t#.....", "####.....", ".........", "........."],
-    events,
+  lesson: List<Event> = [:leader(:walk([:east, :east])), :beat, :beat, :leader(:home)]
+  played = if has_seen_food { lesson + events } else { copy events }
+  expect follower_transcript(plain_map, played) == follower_transcript(busy_map, played)
+}
+
+test "a follower's refusal says why, and nothing else" {
+  (move, reason) = each(
+    (FollowerMove.go, "You haven't asked for a pause."),
+    (FollowerMove.erase(1), "There's no rule 1."),
+    (FollowerMove.release, "Your leader has to show you the food first."),
   )
-    == follower_transcript(
-      ["N.F#.m#pc", "m.t#.#.a.", "####.t...", ".....c#..", "mt#ap.m.#"],
-      events,
-    )
+  expect follower_transcript(busy_map, [:follower(move)])[1] == :refusal(reason)
 }

@@ -1,0 +1,99 @@
+// Proves that the follower is told nothing of the map but what is near, even in a refusal.
+// The server never runs this code.
+part of game
+
+// All that the follower may know. It leaves out where the pair is, and where the leader will go.
+// `sight.far_squares_are_hidden` proves that a glimpse shows only what's near.
+data Knowledge {
+  map: MapNumber,
+  glimpse: Glimpse,
+  heading: Heading,
+  steps: Size,
+  is_paused: Bool,
+  is_leader_stopped: Bool,
+  has_seen_food: Bool,
+  book: Rulebook,
+}
+
+fn Game.knowledge(self) -> Knowledge {
+  Knowledge {
+    map: @puzzle.number,
+    glimpse: sight.glimpse(@puzzle.field, @run.pose),
+    heading: @run.pose.heading,
+    steps: @run.walked.size,
+    is_paused: @run.is_paused,
+    is_leader_stopped: @run.plan.is_empty(),
+    has_seen_food: @lesson is not none,
+    book: @book,
+  }
+}
+
+// What a release may add to that. It names steps, and never a place.
+data Debrief { is_fed: Bool, steps: Size, loop_start: Int?, left_route_at: Int?, par: Size }
+
+fn Game.debrief(self) -> Debrief? {
+  lesson = try @lesson
+  trip = lone_ant.walk(@puzzle.field, @book)
+  Debrief {
+    is_fed: trip.ending is :fed,
+    steps: trip.steps(),
+    loop_start: trip.trail.find(trip.last_ant()),
+    left_route_at: first_stray_step(trip.places(), lesson),
+    par: @puzzle.par(),
+  }
+}
+
+type Heard = news(Text) | refusal(Text)
+
+// A refusal goes to whoever made the move.
+fn hear_own_move(edit game: Game, move: FollowerMove) -> Heard {
+  news = game.play_follower(move) catch refusal { return :refusal(refusal.reason) }
+  :news(news.follower)
+}
+
+fn hear_leader_move(edit game: Game, move: LeaderMove) -> Heard {
+  news = game.play_leader(move) catch _ { return :news("") }
+  :news(news.follower)
+}
+
+// Each proof below takes any two games, on any two maps. If the follower may know the same of both,
+// then it hears the same in both, word for word.
+
+pub proof fn the_opening_tells_no_more(here: Game, there: Game, leader: Str, follower: Str) {
+  require here.knowledge() == there.knowledge()
+
+  claim here.opening(leader, follower).follower == there.opening(leader, follower).follower
+}
+
+pub fn its_own_move_tells_no_more(edit here: Game, edit there: Game, move: FollowerMove) -> Bool
+    fails nothing {
+  claim result
+
+  if move is :release or here.knowledge() != there.knowledge() { return true }
+  hear_own_move(edit here, move) == hear_own_move(edit there, move)
+}
+
+pub fn a_release_tells_no_more(edit here: Game, edit there: Game) -> Bool fails nothing {
+  claim result
+
+  if here.knowledge() != there.knowledge() or here.debrief() != there.debrief() { return true }
+  hear_own_move(edit here, :release) == hear_own_move(edit there, :release)
+}
+
+// These two can move the pair, so the follower may also be told what's near it afterward.
+
+pub fn a_leader_move_tells_no_more(edit here: Game, edit there: Game, move: LeaderMove) -> Bool
+    fails nothing {
+  claim result
+
+  if here.knowledge() != there.knowledge() { return true }
+  hear_leader_move(edit here, move) == hear_leader_move(edit there, move)
+    or (move is :home and here.knowledge() != there.knowledge())
+}
+
+pub fn a_step_tells_no_more(edit here: Game, edit there: Game) -> Bool fails nothing {
+  claim result
+
+  if here.knowledge() != there.knowledge() { return true }
+  here.advance().follower == there.advance().follower or here.knowledge() != there.knowledge()
+}
