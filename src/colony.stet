@@ -49,6 +49,9 @@ pub fn Colony.tell(edit self, edit tx: Tx, name: Name, message: Str) {
 }
 
 fn Colony.tell_pair(edit self, edit tx: Tx, leader: Name, news: News) {
+  // Nobody but the leader is sent the leader's news, which may show the whole map.
+  claim before Colony.tell(_, _, name, message) { name == leader or message == news.follower }
+
   @tell(edit tx, leader, news.leader)
   if @pairs.at(leader).follower is some(follower) { @tell(edit tx, follower, news.follower) }
 }

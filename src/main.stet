@@ -9,12 +9,22 @@ import server/saved_state
 import ./atlas
 import ./board
 import ./colony { Shared }
+import ./game
+import ./pictures
 import ./scores { database }
 import ./talk
 
 // Nothing gets onto a board except a trip that was earned, on the map that has that number.
 claim never uses board.Board.enter except [scores.Scores.enter, board.Board.follows_from]
 claim never uses atlas.Puzzle.checked except [atlas.make]
+
+// The whole map is drawn only for someone who starts to lead, or in a move that privacy.stet
+// covers.
+claim never uses pictures.overview except [
+  colony.Colony.lead,
+  game.Game.play_leader,
+  game.Game.release,
+]
 
 type Pace = Duration where it >= 1ms, "must be at least 1ms"
 

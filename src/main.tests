@@ -439,3 +439,240 @@ test "a leader who falls too far behind is told so" {
     expect reply.bytes().ends_with("You fell too far behind. Goodbye.\n") and reply.is_closed()
   })
 }
+
+// ## The server against a plain model
+
+type Player = ann | bob | cy | di | eve
+
+type Act =
+  | lead
+  | follow_anyone
+  | follow(Player)
+  | leave
+  | drop_out
+  | map
+  | hint
+  | walk
+  | stop
+  | home
+  | tap
+  | go
+  | write
+  | erase
+  | release
+
+type Happening = act(Player, Act) | beat
+type Happenings = List<Happening> where it.size <= 20
+
+data ModelGame {
+  leader: Player,
+  follower: Player? = none,
+  steps: Int = 0,
+  planned: Int = 0,
+  is_paused: Bool = false,
+  has_rule: Bool = false,
+}
+
+// The games, oldest first.
+data Model { games: List<ModelGame> = [] }
+
+// How each player's news has to begin. Anyone who isn't listed has to hear nothing.
+type Told = List<(Player, Text)>
+
+fn map_of(leader: Player) -> Int {
+  if leader is :cy { 2 } else { 1 }
+}
+
+fn Model.find(self, player: Player) -> Int? {
+  @games.find_where(each => each.leader == player or each.follower == player)
+}
+
+fn Model.line(self, player: Player, act: Act) -> Text {
+  match act {
+    :lead => "lead {map_of(player)}"
+    :follow_anyone => "follow"
+    :follow(leader) => "follow {leader.name}"
+    :leave => "leave"
+    :drop_out => panic("dropping out isn't a line")
+    :map => "map"
+    :hint => "hint"
+    :walk => {
+      // The pair paces between the nest and the square north of it.
+      length = @find(player).map(at => @games[at].steps + @games[at].planned) else 0
+      if length % 2 == 0 { "walk n s" } else { "walk s n" }
+    }
+    :stop => "stop"
+    :home => "home"
+    :tap => "tap"
+    :go => "go"
+    :write => "turn left at moss"
+    :erase => "erase 1"
+    :release => "release"
+  }
+}
+
+fn Model.act(edit self, player: Player, act: Act) -> Told {
+  at = @find(player) else return @act_alone(player, act)
+  match act {
+    :lead | :follow_anyone | :follow(_) => [(player, "! You're in a game.")]
+    :leave | :drop_out => {
+      ended = @games.remove(at)
+      var told: Told = if act is :leave { [(player, "You left")] } else { [] }
+      partner = if ended.leader == player { ended.follower } else { some(ended.leader) }
+      if partner is some(other) { told.push((other, "{player.name} left")) }
+      told
+    }
+    :map | :hint | :walk | :stop | :home => {
+      if @games[at].leader != player { return [(player, "! Only the leader can do that.\n")] }
+      @games[at].act_as_leader(act)
+    }
+    :tap | :go | :write | :erase | :release => {
+      if @games[at].leader == player { return [(player, "! Only the follower can do that.\n")] }
+      @games[at].act_as_follower(player, act)
+    }
+  }
+}
+
+fn Model.act_alone(edit self, player: Player, act: Act) -> Told {
+  match act {
+    :lead => {
+      @games.push(ModelGame { leader: player })
+      [(player, "Map {map_of(player)}.")]
+    }
+    :follow_anyone | :follow(_) => {
+      wanted: Player? = if act is :follow(named) { named } else { none }
+      at = @games.find_where(
+        each => each.follower is none and (wanted is none or wanted == each.leader)
+      ) else return [(player, "! {if wanted is some(named) { named.name } else { "Nobody" }} is")]
+      @games[at].follower = player
+      leader = @games[at].leader
+      [
+        (player, "You follow {leader.name} on map {map_of(leader)}."),
+        (leader, "{player.name} is right behind you."),
+      ]
+    }
+    :drop_out => []
+    else => [(player, "! You aren't in a game.")]
+  }
+}
+
+fn ModelGame.act_as_leader(edit self, act: Act) -> Told {
+  var told: Told = [(@leader, if act is :hint { "  # # #" } else { "Map {map_of(@leader)}." })]
+  match act {
+    :walk if @follower is none => return [(@leader, "! Wait for a follower")]
+    :walk => @planned += 2
+    :stop => {
+      if @planned > 0 and @follower is some(follower) {
+        told.push((follower, "Your leader stops.\n"))
+      }
+
+      @planned = 0
+    }
+    :home if @is_paused => return [(@leader, "! Your follower has tapped.")]
+    :home => {
+      if @follower is some(follower) { told.push((follower, "Your leader takes you back")) }
+      @steps = 0
+      @planned = 0
+    }
+    else => {}
+  }
+
+  told
+}
+
+fn ModelGame.act_as_follower(edit self, follower: Player, act: Act) -> Told {
+  match act {
+    :tap if @is_paused => [(follower, "  ")]
+    :tap => {
+      @is_paused = true
+      [(follower, "You tap"), (@leader, "Tap tap! Your follower asks for a pause, after {@steps} ")]
+    }
+    :go if @is_paused => {
+      @is_paused = false
+      [(follower, "You're ready"), (@leader, "Your follower is ready")]
+    }
+    :go => [(follower, "! You haven't asked for a pause.\n")]
+    :write => {
+      @has_rule = true
+      [(follower, "Rules (1 of 5):\n  1. turn left at moss\n")]
+    }
+    :erase if @has_rule => {
+      @has_rule = false
+      [(follower, "Rules (0 of 5):\n")]
+    }
+    :erase => [(follower, "! There's no rule 1.\n")]
+    else => [(follower, "! Your leader has to show you the food first.\n")]
+  }
+}
+
+fn Model.beat(edit self) -> Told {
+  var told: Told = []
+  for edit each in @games {
+    if each.is_paused or each.planned == 0 { continue }
+    each.steps += 1
+    each.planned -= 1
+    told.push((each.follower else panic("nobody walks alone"), "Step {each.steps}: "))
+    if each.planned == 0 {
+      told.push((each.leader, "You've come to the end of your path"))
+    }
+  }
+
+  told
+}
+
+// Whether there's a picture that's wider than the five squares that a follower can see.
+fn shows_far_squares(heard: Str) -> Bool {
+  heard.lines().any(line => line.words().count() > 5 and line.words().all(word => word.size == 1))
+}
+
+// Has it happen on both the server and the model, and compares what every player hears.
+fn Model.compare(edit self, happening: Happening) {
+  var heard = List.filled(Player.all.size, Text(""))
+  told = match happening {
+    :beat => {
+      wait(1m, jumps: 2)
+      @beat()
+    }
+    :act(player, act) => {
+      if act is :drop_out {
+        close(player.name)
+        wait(200ms)
+        arrive(player.name)
+      } else {
+        heard[Int(player)] = say(player.name, @line(player, act))
+      }
+
+      @act(player, act)
+    }
+  }
+
+  for player in Player.all {
+    news = heard[Int(player)] + hear(player.name)
+    if told.first_where(((listener, _)) => listener == player) is some((_, start)) {
+      expect news.starts_with(start)
+    } else {
+      expect news == ""
+    }
+
+    expect @games.any(each => each.leader == player) or not shows_far_squares(news)
+  }
+}
+
+test "each player hears of their own game alone, and only leaders see a map" (
+  happenings: Happenings,
+) {
+  // The commands take under a minute in all, so the pairs step only when the test waits for a beat.
+  scenarios.run(main, settings: ["--listen", "127.0.0.1:8090", "--pace", "1m"], () => {
+    for player in Player.all { arrive(player.name) }
+    two_pairs_set_off: List<Happening> = [
+      :act(:ann, :lead),
+      :act(:cy, :lead),
+      :act(:di, :follow(:cy)),
+      :act(:bob, :follow_anyone),
+      :act(:ann, :walk),
+      :act(:cy, :walk),
+    ]
+    var model = Model {}
+    for happening in two_pairs_set_off + happenings + [Happening.beat] { model.compare(happening) }
+  })
+}
