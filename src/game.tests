@@ -60,3 +60,38 @@ test "a follower's refusal says why, and nothing else" {
   )
   expect follower_transcript(busy_map, [:follower(move)])[1] == :refusal(reason)
 }
+
+test "a lost ant's verdict names the step that it repeats" {
+  field = meadow_from(["Nm.", "#F#"])
+  var game =
+    Game(Puzzle.checked(1, field, rulebook_from(["right at moss"])) else panic("it's solved"))
+  _ = game.play_leader(:walk([:east, :south]))
+  while game.is_moving() { _ = game.advance() }
+  game.book = rulebook_from([
+    "back at rock",
+    "back at rock if calm then keen",
+    "back at rock if keen then wary",
+  ])
+  news = game.play_follower(:release)
+  expect news.feat is none and news.follower == """
+    A new ant sets out by the rules alone...
+    It's lost in a loop: step 9 has the same place, heading and mood as step 5.
+    It left your leader's route at step 2.
+    """
+}
+
+test "a release is compared with the last route that reached the food" {
+  field = meadow_from(["N.F", "..."])
+  var game = Game(Puzzle.checked(1, field, Rulebook()) else panic("the food is straight ahead"))
+  routes: List<(List<Heading>, Text)> = [
+    ([:east, :south, :east, :north], "It left your leader's route at step 2."),
+    ([:south], "It left your leader's route at step 2."),
+    ([:east, :east], "It never left your leader's route."),
+  ]
+  for (path, remark) in routes {
+    _ = game.play_leader(:home)
+    _ = game.play_leader(:walk(path))
+    while game.is_moving() { _ = game.advance() }
+    expect game.play_follower(:release).follower.ends_with(remark)
+  }
+}

@@ -62,6 +62,28 @@ test "an endless line or an hour's silence ends a connection" {
   })
 }
 
+test "news from a partner doesn't put off the end of a silent player's hour" {
+  with_server(() => {
+    pair_up("ann", "bob")
+    for line in ["tap", "go", "tap"] {
+      wait(19m, jumps: 5)
+      _ = say("bob", line)
+    }
+
+    wait(5m, jumps: 5)
+    expect hear("ann").ends_with("You've been still for too long. Goodbye.\n")
+  })
+}
+
+test "a list of players shows the first 50" {
+  with_server(() => {
+    for number in 10..=61 { arrive("p{number}") }
+    listed = say("p10", "who")
+    expect listed.starts_with("52 ants here:\n  p10\n")
+      and listed.ends_with("  p59\n  and 2 more\n")
+  })
+}
+
 test "a shutdown doesn't wait for an idle player" {
   with_server(() => {
     arrive("ann")
@@ -402,6 +424,38 @@ test "whatever fails, a place that was announced is kept" {
     was_saved = records == "Records:\n  Map 1: 13 steps, 2 rules, by ann and bob\n"
     was_dropped = records == "No lone ant has found any food yet.\n"
     expect was_saved or (was_dropped and not reply.contains("take place"))
+  })
+}
+
+test "whatever fails while a better trip is saved, the earlier places are kept" {
+  with_server(() => {
+    prepare("ann", "bob", "turn right at rock")
+    expect say("bob", "release").ends_with("take place 1 on map 1.\n")
+    prepare("cy", "di", short_rules)
+    reply = simulate(() => say("di", "release"))
+
+    power_loss()
+    start([])
+    arrive("eve")
+    ranks = say("eve", "scores 1").trim_prefix("Shortest trips on map 1:\n").trim_end()
+    was_saved =
+      ranks == "  1. 13 steps, 2 rules, by cy and di\n  2. 35 steps, 1 rule, by ann and bob"
+    was_dropped = ranks == "  1. 35 steps, 1 rule, by ann and bob"
+    expect was_saved or (was_dropped and not reply.contains("take place"))
+  })
+}
+
+test "a leader who takes over a name isn't told of the last holder's place" {
+  with_server(() => {
+    prepare("ann", "bob", short_rules)
+    set_disk_fault(:slow(2s))
+    _ = say("bob", "release")
+    close("ann")
+    wait(200ms)
+    arrive("ann")
+    _ = say("ann", "lead")
+    wait(10s)
+    expect hear("bob").ends_with("ann and bob take place 1 on map 1.\n") and hear("ann") == ""
   })
 }
 
