@@ -383,6 +383,31 @@ test "each trip goes on the board of its own map, while other pairs play other m
   })
 }
 
+test "every map can be led, solved and ranked, and all 99 boards survive a power failure" {
+  scenarios.run(main, settings: ["--listen", "127.0.0.1:8090", "--pace", "20ms"], () => {
+    for name in ["ann", "bob"] { arrive(name) }
+    var records = List<Text>()
+    for number in 1..=99 {
+      puzzle = atlas.make(number)
+      expect say("ann", "lead {number}").starts_with("Map {number}. Par is {puzzle.par()} steps.")
+      _ = say("bob", "follow")
+      _ = say("ann", say("ann", "hint").cut_text("par: ").1?.trim() else panic("there's no path"))
+      wait(1s)
+      for rule in puzzle.solution.rules { _ = say("bob", rule.in_words()) }
+      expect say("bob", "release\nleave").contains("ann and bob take place 1 on map {number}.\n")
+      expect hear("ann").contains("bob left")
+      records.push("{puzzle.par()} steps, {puzzle.solution.rules.size} rules, by ann and bob\n")
+    }
+
+    power_loss()
+    start([])
+    arrive("eve")
+    for index, record in records {
+      expect say("eve", "scores {index + 1}") == "Shortest trips on map {index + 1}:\n  1. {record}"
+    }
+  })
+}
+
 test "pairs that finish at once each get a place of their own" {
   with_server(() => {
     for i in 0..3 { prepare("l{i}", "f{i}", short_rules) }

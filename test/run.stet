@@ -1,5 +1,5 @@
 // Tries the built server over real sockets: many pairs at once, the longest run and the longest
-// line, and then a restart.
+// line, and then restarts on the same folder and on another.
 import exec
 import net
 import settings
@@ -10,19 +10,25 @@ const pair_count = 150  // More than a board has places for.
 fn main() {
   program = Env.get("PROGRAM") else panic("PROGRAM isn't set")
   port = settings.port("PORT") else panic("PORT isn't set")
-  with_server(program, port, () => {
+  with_server(program, port, [], () => {
     _ = tasks.map_index(pair_count, index => play(port, "lead{index}", "follow{index}"))
     play_the_longest_run(port)
   })
 
-  with_server(program, port, () => {
+  with_server(program, port, ["--data", "elsewhere"], () => {
+    records = ask(arrive(port, "reader"), "scores\nquit", until: "Goodbye.")
+    if not records.contains("No lone ant has found any food") { panic("--data was ignored") }
+  })
+
+  with_server(program, port, [], () => {
     board = ask(arrive(port, "reader"), "scores 1\nquit", until: "Goodbye.")
     if board.count("13 steps, 2 rules") != 100 { panic("the board wasn't kept") }
   })
 }
 
-fn with_server<E>(program: Str, port: net.Port, scenario: fn() fails E) {
-  command = exec.any_program(program, ["--listen", "127.0.0.1:{port}", "--pace", "2ms"])
+fn with_server<E>(program: Str, port: net.Port, flags: [Text], scenario: fn() fails E) {
+  arguments: List<Text> = ["--listen", "127.0.0.1:{port}", "--pace", "2ms"]
+  command = exec.any_program(program, arguments + flags)
   :started(server) = exec.start(command, exec.Start { output: :pipe, error: :inherit })
     else panic("the server didn't start")
   if Exec.stream(server, :output)?.next() is none { panic("the server didn't start") }
