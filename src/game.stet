@@ -258,6 +258,16 @@ fn comparison(taken: [Place], lesson: [Place]) -> Text {
 
 // Steps count from 1.
 fn first_stray_step(taken: [Place], lesson: [Place]) -> Int? {
+  spec shared_steps = min(taken.size, lesson.size)
+
+  claim if result is some(step) {
+    1 <= step <= shared_steps and taken[step - 1] != lesson[step - 1]
+  }
+
+  claim every i in 0..(if result is some(step) { step - 1 } else { shared_steps }) {
+    taken[i] == lesson[i]
+  }
+
   for index in 0..min(taken.size, lesson.size) {
     if taken[index] != lesson[index] { return index + 1 }
   }

@@ -15,6 +15,7 @@ import ./scores { database }
 import ./talk
 
 // Nothing gets onto a board except a trip that was earned, on the map that has that number.
+claim never uses saved_state.Database.change except [scores.record]
 claim never uses board.Board.enter except [scores.Scores.enter, board.Board.follows_from]
 claim never uses atlas.Puzzle.checked except [atlas.make]
 
