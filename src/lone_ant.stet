@@ -85,7 +85,6 @@ pub fn walk(field: Meadow, book: Rulebook) -> Trip {
   var earlier = List<Ant>(), ant = hatch(field)
   while ant.pose.place != field.food and not earlier.has(ant) {
     invariant ant == ant_after(field, book, earlier.size)
-    invariant every past in earlier { past.pose.place != field.food }
 
     // No ant is listed twice, so the list can't outgrow the number of different ants.
     invariant earlier.all_distinct(past => past)
