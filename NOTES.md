@@ -3,6 +3,7 @@
 ## Open questions
 - **Who is a player?** The spec has no accounts, so a name belongs to whoever is connected under it. Anyone can add a trip under a free name, or open a second connection and look at a map as its leader. The boards run on trust.
 - **May a leader refuse a pause?** The spec says that a tap "requests" one. Here it's always granted, and only the follower ends it. A leader who tires of waiting can leave.
+- **Should a tap at the food hold the pair?** Rule 5 below makes no exception, but there a tap only looks around, so the leader can still go `home`.
 - **How many is "a handful", and what is an ant's memory?** Here it's five rules, and one of three moods.
 
 ## What must always hold
@@ -12,15 +13,18 @@
 4. As the follower, I'm shown only what's near me.
 5. Once I tap, we stay where we are until I say go.
 6. A trip is ranked by the steps that the lone ant really took, and a place on a board is lost only to a better trip, never to a worse one or a restart.
+7. A board shows only trips that were earned on its map, and tied pairs keep their order.
+8. We walk from the nest one square at a time and never onto a rock, and I can release an ant only once we've reached the food.
+9. Only I change my rules, and a rule that I erase is never obeyed.
 
 ## Other rules that a player would notice
 - A name is 1 to 16 letters or digits, and is lower-cased. Commands ignore case too.
 - Partners can't chat: the path is all that a leader can say.
 - A leader may walk any path that avoids rocks, even one that no rules could follow. A path that hits a rock is refused whole, and one that crosses the food ends there.
 - The meadow's edge counts as rock. A lone ant's step into a rock goes nowhere, but counts.
-- The follower can write rules at any time, but can release an ant only after the pair has reached the food. There's no limit on releases.
+- The follower can write rules at any time. There's no limit on releases.
 - A rule for the same thing and the same `if` replaces the earlier one.
-- After a release, the leader sees the rules and the ant's trail. The follower learns only how the trip ended, at which step, and where it left the last route to the food.
+- After a release, the leader sees the rules and the ant's trail. The follower learns only how the trip ended, at which step, which step a loop repeats, par, and at which step it left the last route to the food.
 - `home` keeps the follower's rules, and is refused during a pause. At the food, a tap only looks around.
 - Par is the length of the route that the map was made from, and is usually not the best. `hint` shows it, at no cost.
 - A map's number always gives the same map, because the boards are saved by number.

@@ -41,14 +41,32 @@ The ant leaves the nest calm and facing east. On each step it obeys one rule at 
 
 ## What's proved
 
-- The lone ant turns or changes mood only as a written rule says, going by its mood, the landmark under it and whether it faces a rock. A rulebook never has more than five rules.
+**The lone ant**
+- It turns or changes mood only as a written rule says, going by its mood, the landmark under it and whether it faces a rock. When several rules apply, it obeys the one described above.
 - Every walk ends. An ant is called lost only when its place, heading and mood all repeat, and such an ant would never have found the food.
-- A score is the number of steps that the rules take to first reach the food, and rules that get there always earn one.
-- The follower's view doesn't depend on anything outside the five-by-five square around it.
+- A game never has more than five rules, and only the follower's moves change them. Erasing takes out just the rule with that number.
+
+**The pair**
+- It walks from the nest one square at a time, in the directions that the leader chose, never onto a rock and never past the food. A path is refused only if it hits a rock, makes the run too long or starts at the food.
 - Once the follower taps on the way, no move of the leader's and no passing of time moves the pair, and only `go` ends the pause.
-- A board is in order, with one place for each pair, and a place is lost only to a better trip.
+- The follower can release an ant exactly when the pair has reached the food at least once in that game.
+
+**What the follower is told**
+- Its view doesn't depend on anything outside the five-by-five square around it.
+- All that a game tells it, refusals included, depends only on that view, its own moves and rules, the names, the map's number, the pair's heading and count of steps, whether they're paused or have seen the food, and the leader's stopping or going home. A release adds only how the trip ended and at which step, the step that a loop repeats, the step at which it left the leader's route, and par. The proof is in src/privacy.stet.
+
+**The boards**
+- A score is the number of steps that the rules take to first reach the food, and a release of rules that get there always earns one.
+- Only such a score can be saved, and only on the board of the map that it was earned on.
+- A board is in order, with one place for each pair, and a place is lost only to a better trip. Entering a trip leaves the other pairs in their order, ties included, and adds nothing else.
+- A saved board changes in no other way, and is never removed. That's also checked at each save.
+
+## Where the proofs stop
+
+They start from a move that has been parsed and handed to a game, and end with the text that the game returns and the change that's handed to the store. They take the store's library on trust, and don't rule out a panic. The proof of what the follower is told says nothing of timing, or of a second connection (see NOTES.md).
 
 ## What's checked or only tested
 
-- That a map has a route within five rules is checked each time the map is made, and it's proved that no map skips the check. A test makes all 99, and plays each to par.
-- The rest is only tested: reading commands and rules, the wording and pictures, that the follower is sent nothing else of the map, pairing and roles, that each command reaches the right game and each score the right board, and that an announced place survives a crash or a power failure.
+- That a map has a route within five rules is checked each time the map is made, and it's proved that no map skips the check. A test plays all 99 to par through the server, and reads each one's board.
+- Pairing, roles, and that each command reaches the right game and each message the right player are tested against a plain model of five players. So is that nobody but a leader is sent a picture of the whole map.
+- The rest is only tested: reading commands and rules, the wording and pictures, that the pair steps on each beat, that an earned score is passed on to be saved under the right names, that a map never changes, the limits on connections, and that an announced place survives a crash or a power failure.
