@@ -279,6 +279,18 @@ test "a follower is led to the food, mends its rules, and gets a lone ant there"
   })
 }
 
+test "an ant that bumps into a rock and then goes on along the route hasn't left it" {
+  with_server(() => {
+    // The ant wastes step 2 on the first rock, turns right, and sticks at the second.
+    prepare("ann", "bob", "straight at rock if calm then wary\nright at rock if wary then keen")
+    expect say("bob", "release").ends_with("It left your leader's route at step 6.\n")
+
+    _ = say("bob", "left at rock if keen")
+    expect say("bob", "release")
+      .contains("It finds the food in 14 steps! Par is 17.\nIt never left your leader's route.\n")
+  })
+}
+
 test "there's no release until the pair has reached the food" {
   with_server(() => {
     pair_up("ann", "bob")
