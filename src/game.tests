@@ -9,7 +9,9 @@ test "every map can be played to par by the route in its hint" {
   _ = game.play_leader(walk)
   while game.is_moving() { _ = game.advance() }
   for rule in puzzle.solution.rules { _ = game.play_follower(:write(rule)) }
-  expect game.play_follower(:release).follower.contains("finds the food in {puzzle.par()} steps")
+  heard = game.play_follower(:release).follower
+  expect heard.contains("finds the food in {puzzle.par()} steps")
+  expect heard.ends_with("It never left your leader's route.")
 }
 
 test "a sixth rule is refused" {
@@ -94,4 +96,47 @@ test "a release is compared with the last route that reached the food" {
     while game.is_moving() { _ = game.advance() }
     expect game.play_follower(:release).follower.ends_with(remark)
   }
+}
+
+// A plain model: the lone ant is sent along the route that the pair was led on, and has to make
+// each move in the same direction. It mustn't end its trip pushing at a rock.
+fn first_step_not_taken(trip: Trip, route: [Heading]) -> Int? {
+  var next = 1
+  for step in 1..=trip.steps() {
+    pose = trip.trail[step].pose
+    if pose.place == trip.trail[step - 1].pose.place {
+      if step == trip.steps() { return next }
+    } else if pose.heading == route[next - 1] {
+      next += 1
+    } else {
+      return next
+    }
+  }
+
+  none
+}
+
+test "a release names the first step of the leader's route that the ant didn't take" (
+  map: MapNumber,
+  rules: List<rulebook.Rule>,
+  shared_steps: u8,
+) {
+  puzzle = atlas.make(map)
+  var game = Game(puzzle)
+  for rule in rules { _ = game.book.write(rule) }
+  trip = lone_ant.walk(puzzle.field, game.book)
+
+  // The leader goes some of the ant's way, comes back to the nest, and then follows the hint.
+  out = copy trip.path().first_items(shared_steps)
+  back = out.reversed().map(heading => meadow.turned(heading, :back))
+  route = out + back + puzzle.known_trip().path()
+  _ = game.play_leader(:walk(route))
+  while game.is_moving() { _ = game.advance() }
+
+  remark: Text = match first_step_not_taken(trip, route) {
+    some(step) => "It left your leader's route at step {step}."
+    none => "It never left your leader's route."
+  }
+
+  expect game.play_follower(:release).follower.ends_with(remark)
 }
