@@ -25,8 +25,9 @@
 - The follower can write rules at any time. There's no limit on releases.
 - A rule for the same thing and the same `if` replaces the earlier one.
 - After a release, the leader sees the rules and the ant's trail. The follower learns only how the trip ended, at which step, which step a loop repeats, par, and at which step it left the last route to the food.
+- That last step is numbered as the pair walked it. An ant that bumps into a rock hasn't left the route, unless its trip ends there.
 - `home` keeps the follower's rules, and is refused during a pause. At the food, a tap only looks around.
-- Par is the length of the route that the map was made from, and is usually not the best. `hint` shows it, at no cost.
+- Par is the length of the trip that the map was made from, and is usually not the best. `hint` shows its route at no cost, but not its steps into a rock, so the pair may walk it in fewer than par.
 - A map's number always gives the same map, because the boards are saved by number.
 - A board has 100 places. A pair is a leader's name and a follower's, so swapping roles makes a new pair.
 - If either player leaves or is disconnected, the game ends for both. A restart ends every game, and keeps only the boards.

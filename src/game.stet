@@ -219,7 +219,7 @@ fn Game.release(self) -> News {
   trail = pictures.overview(@puzzle.field, trip.places(), trip.last_ant().pose)
   News {
     leader: "{@book.listing()}\n{trail}\n{verdict}\nTo show another route, type home.",
-    follower: "{verdict}\n{comparison(trip.places(), lesson)}",
+    follower: "{verdict}\n{comparison(trip, lesson)}",
     feat: if trip.ending is :fed {
       score = Score { steps: trip.steps(), rules: @book.rules.size }
       Feat { map: @puzzle.number, score, game: proof_only(self) }
@@ -251,28 +251,37 @@ fn Game.verdict(self, trip: Trip) -> Text {
 }
 
 // Tells the follower which step to think again about, without showing it any more of the map.
-fn comparison(taken: [Place], lesson: [Place]) -> Text {
-  step = first_stray_step(taken, lesson) else return "It never left your leader's route."
+fn comparison(trip: Trip, lesson: [Place]) -> Text {
+  step = first_stray_step(trip, lesson) else return "It never left your leader's route."
   "It left your leader's route at step {step}."
 }
 
-// Steps count from 1.
-fn first_stray_step(taken: [Place], lesson: [Place]) -> Int? {
-  spec shared_steps = min(taken.size, lesson.size)
+// The first step of the lesson that the ant didn't take. Steps count from 1, as they did for the
+// pair, so the ant's wasted ones are left out.
+fn first_stray_step(trip: Trip, lesson: [Place]) -> Int? {
+  spec moved = trip.moves()
+  spec shared_steps = min(moved.size, lesson.size)
+  spec is_stuck = trip.steps() > 0 and trip.is_wasted(trip.steps())
 
+  // The ant went somewhere else at that step, or it ended its trip against a rock.
   claim if result is some(step) {
-    1 <= step <= shared_steps and taken[step - 1] != lesson[step - 1]
+    (1 <= step <= shared_steps and moved[step - 1].place != lesson[step - 1])
+      or (is_stuck and step == shared_steps + 1)
+  } else {
+    not is_stuck
   }
 
   claim every i in 0..(if result is some(step) { step - 1 } else { shared_steps }) {
-    taken[i] == lesson[i]
+    moved[i].place == lesson[i]
   }
 
-  for index in 0..min(taken.size, lesson.size) {
-    if taken[index] != lesson[index] { return index + 1 }
+  moves = trip.moves()
+  compared = min(moves.size, lesson.size)
+  for index in 0..compared {
+    if moves[index].place != lesson[index] { return index + 1 }
   }
 
-  none
+  if trip.steps() > 0 and trip.is_wasted(trip.steps()) { compared + 1 } else { none }
 }
 
 fn steps(count: Int) -> Text { count.with_noun("step", "steps") }

@@ -17,16 +17,22 @@ pub fn Trip.last_ant(self) -> Ant { @trail[@steps()] }
 // Where each step landed.
 pub fn Trip.places(self) -> List<Place> { @trail[1..].map(ant => ant.pose.place) }
 
-// The heading of each step that wasn't blocked.
-pub fn Trip.path(self) -> List<Heading> {
-  var path = List<Heading>()
-  for index in 1..@trail.size {
-    (from, to) = (@trail[index - 1].pose, @trail[index].pose)
-    if from.place != to.place { path.push(to.heading) }
+// Whether a step went nowhere, because a rock was in the way. Steps count from 1.
+pub fn Trip.is_wasted(self, number: Int) -> Bool {
+  @trail[number].pose.place == @trail[number - 1].pose.place
+}
+
+// The ant's pose after each step that wasn't wasted.
+pub fn Trip.moves(self) -> List<Pose> {
+  var moves = List<Pose>()
+  for number in 1..@trail.size {
+    if not @is_wasted(number) { moves.push(@trail[number].pose) }
   }
 
-  path
+  moves
 }
+
+pub fn Trip.path(self) -> List<Heading> { @moves().map(pose => pose.heading) }
 
 pub fn hatch(field: Meadow) -> Ant {
   // A new ant knows nothing of where the food is.

@@ -38,7 +38,7 @@ fn Game.debrief(self) -> Debrief? {
     is_fed: trip.ending is :fed,
     steps: trip.steps(),
     loop_start: trip.trail.find(trip.last_ant()),
-    left_route_at: first_stray_step(trip.places(), lesson),
+    left_route_at: first_stray_step(trip, lesson),
     par: @puzzle.par(),
   }
 }
