@@ -322,6 +322,20 @@ test "at the food a tap only looks, and home keeps the follower's rules and righ
   })
 }
 
+test "a tap at the food holds the pair there until the follower says go" {
+  with_server(() => {
+    prepare("ann", "bob", short_rules)
+    looked = say("bob", each("tap", ""))
+    expect say("ann", "home").ends_with("! Your follower has tapped. Wait for their go.\n")
+    expect looked.ends_with("facing up, on the food.\nType go when you're ready.\n")
+    expect say("bob", "release").contains("It finds the food in 13 steps!")
+
+    expect say("bob", "go") == "You're ready to go on.\n"
+    _ = say("ann", "home")
+    expect hear("bob").starts_with("Your leader takes you back to the nest.")
+  })
+}
+
 test "the lone ant no longer obeys a rule that was erased" {
   with_server(() => {
     prepare("ann", "bob", "right at rock if calm then keen\nleft at rock\nback at rock if keen")
