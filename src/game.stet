@@ -130,8 +130,8 @@ fn Game.walk(edit self, path: [Heading]) -> News {
 // ## The follower's moves
 
 pub fn Game.play_follower(edit self, move: FollowerMove) -> News {
-  // A tap on the way is always heeded, and only go ends the pause.
-  claim if move is :tap and not old @run.has_arrived(@puzzle.field) { @run.is_paused }
+  // A tap is always heeded, and only go ends the pause.
+  claim if move is :tap { @run.is_paused }
   claim if old @run.is_paused and move is not :go { @run.is_paused }
   claim @run.pose == old @run.pose
 
