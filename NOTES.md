@@ -3,7 +3,6 @@
 ## Open questions
 - **Who is a player?** The spec has no accounts, so a name belongs to whoever is connected under it. Anyone can add a trip under a free name, or open a second connection and look at a map as its leader. The boards run on trust.
 - **May a leader refuse a pause?** The spec says that a tap "requests" one. Here it's always granted, and only the follower ends it. A leader who tires of waiting can leave.
-- **Should a tap at the food hold the pair?** Rule 5 below makes no exception, but there a tap only looks around, so the leader can still go `home`.
 - **How many is "a handful", and what is an ant's memory?** Here it's five rules, and one of three moods.
 
 ## What must always hold
@@ -26,7 +25,7 @@
 - A rule for the same thing and the same `if` replaces the earlier one.
 - After a release, the leader sees the rules and the ant's trail. The follower learns only how the trip ended, at which step, which step a loop repeats, par, and at which step it left the last route to the food.
 - That last step is numbered as the pair walked it. An ant that bumps into a rock hasn't left the route, unless its trip ends there.
-- `home` keeps the follower's rules, and is refused during a pause. At the food, a tap only looks around.
+- `home` keeps the follower's rules, and is refused during a pause, even at the food.
 - Par is the length of the trip that the map was made from, and is usually not the best. `hint` shows its route at no cost, but not its steps into a rock, so the pair may walk it in fewer than par.
 - A map's number always gives the same map, because the boards are saved by number.
 - A board has 100 places. A pair is a leader's name and a follower's, so swapping roles makes a new pair.

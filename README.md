@@ -48,7 +48,7 @@ The ant leaves the nest calm and facing east. On each step it obeys one rule at 
 
 **The pair**
 - It walks from the nest one square at a time, in the directions that the leader chose, never onto a rock and never past the food. A path is refused only if it hits a rock, makes the run too long or starts at the food.
-- Once the follower taps on the way, no move of the leader's and no passing of time moves the pair, and only `go` ends the pause.
+- Once the follower taps, no move of the leader's and no passing of time moves the pair, and only `go` ends the pause.
 - The follower can release an ant exactly when the pair has reached the food at least once in that game.
 
 **What the follower is told**

@@ -193,7 +193,7 @@ pub fn Game.play_follower(edit self, move: FollowerMove) -> News {
 
 fn Game.tap(edit self) -> News {
   view = pictures.close_up(@glimpse())
-  if @run.is_paused or @run.has_arrived(@puzzle.field) { return News { follower: view } }
+  if @run.is_paused { return News { follower: view } }
 
   @run.pause()
   News {

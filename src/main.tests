@@ -306,10 +306,9 @@ test "there's no release until the pair has reached the food" {
   })
 }
 
-test "at the food a tap only looks, and home keeps the follower's rules and right to release" {
+test "home keeps the follower's rules and right to release" {
   with_server(() => {
     prepare("ann", "bob", short_rules)
-    expect say("bob", "tap").ends_with("facing up, on the food.\n") and hear("ann") == ""
     _ = say("ann", "home")
     expect hear("bob").starts_with("Your leader takes you back to the nest.")
     expect say("bob", "rules") == """
