@@ -526,6 +526,13 @@ test "a flood of lines is slowed, and each is still answered" {
   })
 }
 
+test "a flood of bad names is slowed too" {
+  with_server(() => {
+    reply = write_bytes("stranger", "\n".repeat(1000), 200ms).bytes().utf8_lossy()
+    expect 40 <= reply.count("! A name is") <= 43
+  })
+}
+
 test "a leader who stops reading is dropped, and doesn't hold up the follower" {
   with_server(() => {
     prepare("ann", "bob", "rules")
