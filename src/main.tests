@@ -533,6 +533,23 @@ test "a flood of bad names is slowed too" {
   })
 }
 
+test "whatever a connection has sent before, its lines are answered at 10 a second" {
+  with_server(() => {
+    arrive("ann")
+    _ = say("ann", "lead")
+    for line in each<List<Text>>([], ["bob"], ["bob", "lead"], ["bob", "follow"]) {
+      _ = say("flooder", line)
+    }
+
+    wait(5s)
+
+    // None of these is a free name, or allowed in any role, so each gets one refusal.
+    line = each("ann", "no such thing", "erase 9", "follow ann2", "lead 0")
+    reply = write_bytes_until("flooder", "{line}\n".repeat(200), 3s, _ => false)
+    expect 68 <= reply.bytes().utf8_lossy().lines().count(each => each.starts_with("! ")) <= 71
+  })
+}
+
 test "a leader who stops reading is dropped, and doesn't hold up the follower" {
   with_server(() => {
     prepare("ann", "bob", "rules")
