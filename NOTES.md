@@ -32,5 +32,5 @@
 - If either player leaves or is disconnected, the game ends for both. A restart ends every game, and keeps only the boards.
 - A line that isn't a command is refused, and the connection stays open. Every refusal begins with `!`.
 - A run has at most 1,000 steps, and a list of players shows the first 50.
-- After a burst of 40 lines, a player's lines are read at 10 a second.
+- After a burst of 40 lines, a connection's lines are read at 10 a second, even before it has a name.
 - A connection is closed after a line of over 1,024 bytes, after an hour's silence (five minutes before it has a name), or when it falls 64 KB behind in reading.

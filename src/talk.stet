@@ -18,7 +18,8 @@ const max_line_size = 1024
 // A player may be silent for a long time while their partner thinks.
 const player_idle_timeout = 1h
 
-// Nobody types this fast. A script that does is slowed, so that it can't bury its partner in news.
+// Nobody types this fast. A script that does is slowed, so that it can't bury its partner in news
+// or keep the server busy.
 const line_rate = BucketLimit { n: 10, per: 1s, burst: 40 }
 
 pub const options: listener.Options = listener.Options {
@@ -38,10 +39,10 @@ fn depart(name: Name) {
 
 pub fn handle_connection(edit connection: listener.Connection) {
   connection.send(help.banner)
-  visit = ask_name(edit connection)
+  var allowance = Bucket.full(line_rate, Clock.monotonic())
+  visit = ask_name(edit connection, edit allowance)
   connection.idle_timeout = player_idle_timeout
   tell(visit.name, help.welcome(visit.name))
-  var allowance = Bucket.full(line_rate, Clock.monotonic())
   loop {
     line = next_line(edit connection, visit.name) else return
     wait_for_turn(edit connection, edit allowance)
@@ -54,10 +55,12 @@ pub fn handle_connection(edit connection: listener.Connection) {
   }
 }
 
-fn ask_name(edit connection: listener.Connection) -> Visit {
+fn ask_name(edit connection: listener.Connection, edit allowance: Bucket) -> Visit {
   loop {
     connection.mark_idle()
-    name = command.parse_name(connection.read_line(max_line_size).utf8_lossy()) else {
+    line = connection.read_line(max_line_size).utf8_lossy()
+    wait_for_turn(edit connection, edit allowance)
+    name = command.parse_name(line) else {
       connection.send("! A name is 1 to {command.max_name_size} letters or digits. Try another.\n")
       continue
     }
