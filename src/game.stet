@@ -82,6 +82,36 @@ pub fn Game.play_leader(edit self, move: LeaderMove) -> News {
   // The follower isn't told of a path, or that the leader has looked at the map.
   claim if succeeds and move is :map | :hint | :walk(_) { result.follower == "" }
 
+  // The plan changes only as the leader asks, and only the food cuts a path short.
+  spec field = (old @puzzle).field
+  spec planned = old @run.plan
+
+  claim match move {
+    :walk(path) if succeeds => planned.size <= @run.plan.size <= planned.size + path.size
+      and @run.plan[..planned.size] == planned
+      and (every i in planned.size..@run.plan.size {
+        @run.plan[i].heading == path[i - planned.size]
+      })
+      and (@run.plan.size == planned.size + path.size or @run.plan.last()?.place == field.food)
+    :stop | :home if succeeds => @run.plan.is_empty()
+    else => @run.plan == planned
+  }
+
+  claim @run.pose == if succeeds and move is :home { field.start() } else { old @run.pose }
+
+  // A move is refused only for these reasons.
+  spec start = (planned.last() else old @run.pose).place
+
+  claim if fails {
+    match move {
+      :walk(path) => start == field.food
+        or (old @run.walked).size + planned.size + path.size > tandem.max_steps
+        or any step in 1..=path.size { tandem.end_of(field, start, path, step) is none }
+      :home => old @run.is_paused
+      :map | :hint | :stop => false
+    }
+  }
+
   match move {
     :map => News { leader: @leader_view() }
     :hint => News { leader: @hint() }
@@ -133,7 +163,7 @@ pub fn Game.play_follower(edit self, move: FollowerMove) -> News {
   // A tap is always heeded, and only go ends the pause.
   claim if move is :tap { @run.is_paused }
   claim if old @run.is_paused and move is not :go { @run.is_paused }
-  claim @run.pose == old @run.pose
+  claim @run.pose == old @run.pose and @run.plan == old @run.plan
 
   // The rules change only as the follower asks.
   spec written = old @book.rules

@@ -55,7 +55,7 @@ pub spec fn Tandem.is_sound(self, field: Meadow) -> Bool {
 }
 
 // Where the first `count` steps of a path end, or none if one of them hits a rock or the edge.
-spec fn end_of(field: Meadow, start: Place, path: [Heading], count: Int) -> Place? {
+pub spec fn end_of(field: Meadow, start: Place, path: [Heading], count: Int) -> Place? {
   if count <= 0 { return start }
   heading = try path.get(count - 1)
   from = try end_of(field, start, path, count - 1)
