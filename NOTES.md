@@ -1,8 +1,9 @@
 # Notes
 
 ## Open questions
-- **Who is a player?** The spec has no accounts, so a name belongs to whoever is connected under it. Anyone can add a trip under a free name, or open a second connection and look at a map as its leader. The boards run on trust.
-- **May a leader refuse a pause?** The spec says that a tap "requests" one. Here it's always granted, and only the follower ends it. A leader who tires of waiting can leave.
+- **Who is a player?** The spec has no accounts, so a name belongs to whoever is connected under it. Anyone can add a trip under a free name, and one person who replays a good trip under 100 pairs of names pushes every worse one off its board for good. The boards run on trust. Passwords, or one place for each set of rules, would limit that.
+- **Should a follower be able to look at the map first?** A number always gives the same map, so anyone can `lead` it, read the `hint`, `leave` and then `follow`, or look from a second connection. Hiding the maps would need new ones for each game, and then trips couldn't share a board.
+- **May a leader refuse a pause?** The spec says that a tap "requests" one. Here it's always granted, even at the food, and only the follower ends it. A leader who tires of waiting can leave.
 - **How many is "a handful", and what is an ant's memory?** Here it's five rules, and one of three moods.
 
 ## What must always hold
@@ -17,7 +18,7 @@
 9. Only I change my rules, and a rule that I erase is never obeyed.
 
 ## Other rules that a player would notice
-- A name is 1 to 16 letters or digits, and is lower-cased. Commands ignore case too.
+- A name is 1 to 16 letters or digits, and is lower-cased. At the prompt for one, even `help` or `quit` is taken as a name. Commands ignore case too.
 - Partners can't chat: the path is all that a leader can say.
 - A leader may walk any path that avoids rocks, even one that no rules could follow. A path that hits a rock is refused whole, and one that crosses the food ends there.
 - The meadow's edge counts as rock. A lone ant's step into a rock goes nowhere, but counts.
@@ -33,4 +34,4 @@
 - A line that isn't a command is refused, and the connection stays open. Every refusal begins with `!`.
 - A run has at most 1,000 steps, and a list of players shows the first 50.
 - After a burst of 40 lines, a connection's lines are read at 10 a second, even before it has a name.
-- A connection is closed after a line of over 1,024 bytes, after an hour's silence (five minutes before it has a name), or when it falls 64 KB behind in reading.
+- A connection is closed after a line of over 1,024 bytes, after an hour's silence (five minutes before it has a name), or when it falls 64 KB behind in reading or blocks the server's writes for a minute.

@@ -63,10 +63,11 @@ The ant leaves the nest calm and facing east. On each step it obeys one rule at 
 
 ## Where the proofs stop
 
-They start from a move that has been parsed and handed to a game, and end with the text that the game returns and the change that's handed to the store. They take the store's library on trust, and don't rule out a panic. The proof of what the follower is told says nothing of timing, or of a second connection (see NOTES.md).
+They start from a move that has been parsed and handed to a game, and end with the text that the game returns and the change that's handed to the store. They take the store's library on trust, and don't rule out a panic. The proof of what the follower is told is about one game. It says nothing of timing, or of a player who looks at the same map as a leader, beforehand or from a second connection (see NOTES.md).
 
 ## What's checked or only tested
 
 - That a map has a route within five rules is checked each time the map is made, and it's proved that no map skips the check. A test plays all 99 to par through the server, and reads each one's board.
 - Pairing, roles, and that each command reaches the right game and each message the right player are tested against a plain model of five players. So is that nobody but a leader is sent a picture of the whole map.
+- The step at which a lone ant is said to leave the leader's route is tested against a plain model, on generated rules and routes.
 - The rest is only tested: reading commands and rules, the wording and pictures, that the pair steps on each beat, that an earned score is passed on to be saved under the right names, that a map never changes, the limits on connections, and that an announced place survives a crash or a power failure.
