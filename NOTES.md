@@ -1,10 +1,7 @@
 # Notes
 
 ## Open questions
-- **Who is a player?** The spec has no accounts, so a name belongs to whoever is connected under it. Anyone can add a trip under a free name, and one person who replays a good trip under 100 pairs of names pushes every worse one off its board for good. The boards run on trust. Passwords, or one place for each set of rules, would limit that.
-- **Should a follower be able to look at the map first?** A number always gives the same map, so anyone can `lead` it, read the `hint`, `leave` and then `follow`, or look from a second connection. Hiding the maps would need new ones for each game, and then trips couldn't share a board.
-- **May a leader refuse a pause?** The spec says that a tap "requests" one. Here it's always granted, even at the food, and only the follower ends it. A leader who tires of waiting can leave.
-- **How many is "a handful", and what is an ant's memory?** Here it's five rules, and one of three moods.
+None.
 
 ## What must always hold
 1. The lone ant uses only my written rules and what it can sense.
@@ -16,8 +13,15 @@
 7. A board shows only trips that were earned on its map, and tied pairs keep their order.
 8. We walk from the nest one square at a time and never onto a rock, and I can release an ant only once we've reached the food.
 9. Only I change my rules, and a rule that I erase is never obeyed.
+10. The old ant is stumped only when no rules within the allowance can follow my route. When it writes rules, the lone ant keeps to my route by them, all the way to the food.
+11. Practice never changes a board.
+12. Following the old ant, I'm shown only what's near me, and my tap holds it until I say go.
 
 ## Other rules that a player would notice
+- Names run on trust. A name belongs to whoever is connected under it, so anyone can add a trip under a free one.
+- A follower may have seen the map before, by leading it or from a second connection.
+- Every tap is granted, even at the food, for as long as the follower likes. A leader who tires of waiting can leave.
+- There are five rules and three moods.
 - A name is 1 to 16 letters or digits, and is lower-cased. At the prompt for one, even `help` or `quit` is taken as a name. Commands ignore case too.
 - Partners can't chat: the path is all that a leader can say.
 - A leader may walk any path that avoids rocks, even one that no rules could follow. A path that hits a rock is refused whole, and one that crosses the food ends there.
@@ -35,3 +39,13 @@
 - A run has at most 1,000 steps, and a list of players shows the first 50.
 - After a burst of 40 lines, a connection's lines are read at 10 a second, even before it has a name.
 - A connection is closed after a line of over 1,024 bytes, after an hour's silence (five minutes before it has a name), or when it falls 64 KB behind in reading or blocks the server's writes for a minute.
+
+### In practice
+- `practice follow [MAP]` and `practice lead [MAP]` start a game at once, with "the old ant" as the partner. Any other form is refused with the usage, and a bad MAP as it is for `lead`. Both are refused during a game.
+- A practice game isn't in `games`, can't be joined, and ends on `leave` or a disconnection. The old ant takes no player's name, and isn't in `who`.
+- The old ant leads along the hint's route, from a pause at the nest. Only its follower may type `home`, which returns to that pause, and keeps the rules and any right to release. It's refused during a pause, even that first one.
+- As a follower, the old ant never taps. Each time the pair reaches the food, it thinks afresh about the route just walked from the nest.
+- Of the rules that keep a lone ant to that route, it writes those with the fewest steps, and then the fewest rules. A bump counts as a step, and isn't leaving the route. A route always gives the same rules.
+- If there are none, it's stumped at one more than the most steps of the route that any rules keep to, counting the step on which their ant is lost. The leader is shown the route before that step, with the arrow facing as the pair did before they took it.
+- It answers within two seconds, while other games keep their pace. The answer is dropped if the leader has gone home or left by then.
+- When a practice ant finds the food, `That was practice, so it isn't on the board.` replaces the line about the board.
