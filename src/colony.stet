@@ -14,14 +14,14 @@ pub shared port Shared = SharedState<Colony>
 // If `is_last` is set, the connection ends once the text has been sent.
 pub data Outbox { text: Text = "", is_last: Bool = false }
 
-// `leader` names the pair that the player is in, and a leader's is their own name.
-data Player { outbox: Outbox = Outbox {}, leader: Name? = none }
+// `host` is whoever started the game that the player is in, which may be the player.
+data Player { outbox: Outbox = Outbox {}, host: Name? = none }
 
-data Pair { game: Game, follower: Name? = none }
+data Pair { game: Game, leader: Name? = none, follower: Name? = none }
 
 pub type Colony {
   players: Table<Name, Player> = Table(),
-  pairs: Table<Name, Pair> = Table(),    // By the leader's name.
+  pairs: Table<Name, Pair> = Table(),    // By the host's name.
   waiting: KeyQueue<Name> = KeyQueue(),  // The leaders who have no follower yet.
 }
 
@@ -48,12 +48,14 @@ pub fn Colony.tell(edit self, edit tx: Tx, name: Name, message: Str) {
   tx.wake_all(output_added(name))
 }
 
-fn Colony.tell_pair(edit self, edit tx: Tx, leader: Name, news: News) {
+fn Colony.tell_pair(edit self, edit tx: Tx, host: Name, news: News) {
   // Nobody but the leader is sent the leader's news, which may show the whole map.
-  claim before Colony.tell(_, _, name, message) { name == leader or message == news.follower }
+  spec pair = (old @pairs).at(host)
 
-  @tell(edit tx, leader, news.leader)
-  if @pairs.at(leader).follower is some(follower) { @tell(edit tx, follower, news.follower) }
+  claim before Colony.tell(_, _, name, message) { pair.leader == name or message == news.follower }
+
+  if @pairs.at(host).leader is some(leader) { @tell(edit tx, leader, news.leader) }
+  if @pairs.at(host).follower is some(follower) { @tell(edit tx, follower, news.follower) }
 }
 
 pub fn Colony.has_output(self, name: Name) -> Bool { @players.at(name).outbox.text != "" }
@@ -73,7 +75,7 @@ pub fn Colony.arrive(edit self, name: Name) -> Bool {
 
 pub fn Colony.depart(edit self, edit tx: Tx, name: Name) {
   if not @players.has(name) { return }  // A cleanup may run twice.
-  if @players.at(name).leader is some(leader) { @break_up(edit tx, leader, name) }
+  if @players.at(name).host is some(host) { @break_up(edit tx, host, name) }
   @players.remove(name)
 }
 
@@ -107,17 +109,17 @@ pub fn Colony.open_games(self) -> Text {
 }
 
 fn Colony.check_is_free(self, name: Name) {
-  if @players.at(name).leader is not none { refuse("You're in a game. Type leave first.") }
+  if @players.at(name).host is not none { refuse("You're in a game. Type leave first.") }
 }
 
-fn Colony.leader_of(self, name: Name) -> Name {
-  @players.at(name).leader else refuse("You aren't in a game. Type lead or follow.")
+fn Colony.host_of(self, name: Name) -> Name {
+  @players.at(name).host else refuse("You aren't in a game. Type lead or follow.")
 }
 
 pub fn Colony.lead(edit self, edit tx: Tx, name: Name, game: Game) {
   @check_is_free(name)
-  @players.at_to_edit(name).leader = name
-  @pairs.put(name, Pair { game })
+  @players.at_to_edit(name).host = name
+  @pairs.put(name, Pair { game, leader: name })
   @waiting.push_back(name)
   @tell(edit tx, name, "{game.leader_view()}\nWaiting for someone to type: follow {name}")
 }
@@ -128,63 +130,61 @@ pub fn Colony.follow(edit self, edit tx: Tx, name: Name, wanted: Name?) {
   leader = wanted else @waiting.first() else refuse("Nobody is waiting for a follower.")
   if not @waiting.has(leader) { refuse("{leader} isn't waiting for a follower.") }
   @waiting.remove(leader)
-  @players.at_to_edit(name).leader = leader
+  @players.at_to_edit(name).host = leader
   @pairs.at_to_edit(leader).follower = name
   @tell_pair(edit tx, leader, @pairs.at(leader).game.opening(leader, name))
 }
 
-pub fn Colony.leave(edit self, edit tx: Tx, name: Name) {
-  @break_up(edit tx, @leader_of(name), name)
-}
+pub fn Colony.leave(edit self, edit tx: Tx, name: Name) { @break_up(edit tx, @host_of(name), name) }
 
 // Ends the game for both players.
-fn Colony.break_up(edit self, edit tx: Tx, leader: Name, leaver: Name) {
-  var members: List<Name> = [leader]
-  if @pairs.at(leader).follower is some(follower) { members.push(follower) }
+fn Colony.break_up(edit self, edit tx: Tx, host: Name, leaver: Name) {
+  members = [@pairs.at(host).leader, @pairs.at(host).follower].filter_map(member => member)
   for member in members {
-    @players.at_to_edit(member).leader = none
+    @players.at_to_edit(member).host = none
     who: Str = if member == leaver { "You" } else { leaver }
     @tell(edit tx, member, "{who} left, so the game is over. Type lead or follow to play again.")
   }
 
-  @pairs.remove(leader)
-  @waiting.remove(leader)
+  @pairs.remove(host)
+  @waiting.remove(host)
 }
 
 // ## Playing
 
 pub fn Colony.is_following(self, name: Name) -> Bool {
-  @players.at(name).leader is some(leader) and leader != name
+  @players.at(name).host is some(host) and @pairs.at(host).follower == name
 }
 
 pub fn Colony.play_leader(edit self, edit tx: Tx, name: Name, move: LeaderMove) {
-  if @leader_of(name) != name { refuse("Only the leader can do that.") }
+  host = @host_of(name)
+  if @is_following(name) { refuse("Only the leader can do that.") }
   if move is :walk(_) and @waiting.has(name) { refuse("Wait for a follower before you set off.") }
-  news = @pairs.at_to_edit(name).game.play_leader(move)
-  @tell_pair(edit tx, name, news)
+  news = @pairs.at_to_edit(host).game.play_leader(move)
+  @tell_pair(edit tx, host, news)
 }
 
 pub fn Colony.play_follower(edit self, edit tx: Tx, name: Name, move: FollowerMove) -> Finish? {
-  leader = @leader_of(name)
-  if leader == name { refuse("Only the follower can do that.") }
-  news = @pairs.at_to_edit(leader).game.play_follower(move)
-  @tell_pair(edit tx, leader, news)
-  Finish { leader, follower: name, feat: try news.feat }
+  host = @host_of(name)
+  if not @is_following(name) { refuse("Only the follower can do that.") }
+  news = @pairs.at_to_edit(host).game.play_follower(move)
+  @tell_pair(edit tx, host, news)
+  Finish { leader: host, follower: name, feat: try news.feat }
 }
 
 // Tells the follower, and the leader too unless they left while the trip was being saved.
 pub fn Colony.announce(edit self, edit tx: Tx, finish: Finish, message: Str) {
   @tell(edit tx, finish.follower, message)
-  if @players.at(finish.follower).leader == finish.leader { @tell(edit tx, finish.leader, message) }
+  if @players.at(finish.follower).host == finish.leader { @tell(edit tx, finish.leader, message) }
 }
 
-pub fn Colony.moving_leaders(self) -> List<Name> {
+pub fn Colony.moving_hosts(self) -> List<Name> {
   @pairs.keys_where((_, pair) => pair.game.is_moving())
 }
 
-// Does nothing if the game has ended since the leader was listed.
-pub fn Colony.advance(edit self, edit tx: Tx, leader: Name) {
-  edit pair = @pairs.get_to_edit(leader) else return
+// Does nothing if the game has ended since the host was listed.
+pub fn Colony.advance(edit self, edit tx: Tx, host: Name) {
+  edit pair = @pairs.get_to_edit(host) else return
   news = pair.game.advance()
-  @tell_pair(edit tx, leader, news)
+  @tell_pair(edit tx, host, news)
 }

@@ -62,9 +62,9 @@ fn serve(options: Options) {
 // On each beat, every pair that's on the move takes a step.
 fn keep_pace(pace: Pace) {
   while tasks.sleep(pace) is :woke {
-    for leader in shared_state.read(Shared, state => state.moving_leaders()) {
+    for host in shared_state.read(Shared, state => state.moving_hosts()) {
       tasks.isolated(
-        () => shared_state.change(Shared, (state, tx) => state.advance(edit tx, leader))
+        () => shared_state.change(Shared, (state, tx) => state.advance(edit tx, host))
       ) catch why {
         Log.line("a pair couldn't take its step: {why}")
       }
