@@ -2,7 +2,8 @@
 // be sent.
 import shared_state { KeyQueue, SharedState, Table, Tx, Visitor }
 import tasks
-import ./command { FollowerMove, LeaderMove, Name, refuse }
+import ./atlas { Puzzle }
+import ./command { FollowerMove, LeaderMove, Name, Role, refuse }
 import ./game { Game, News }
 import ./scores { Finish }
 
@@ -17,6 +18,7 @@ pub data Outbox { text: Text = "", is_last: Bool = false }
 // `host` is whoever started the game that the player is in, which may be the player.
 data Player { outbox: Outbox = Outbox {}, host: Name? = none }
 
+// A part that has no name is the old ant's, or is waiting for a follower.
 data Pair { game: Game, leader: Name? = none, follower: Name? = none }
 
 pub type Colony {
@@ -133,6 +135,18 @@ pub fn Colony.follow(edit self, edit tx: Tx, name: Name, wanted: Name?) {
   @players.at_to_edit(name).host = leader
   @pairs.at_to_edit(leader).follower = name
   @tell_pair(edit tx, leader, @pairs.at(leader).game.opening(leader, name))
+}
+
+pub fn Colony.practice(edit self, edit tx: Tx, name: Name, role: Role, puzzle: Puzzle) {
+  @check_is_free(name)
+  @players.at_to_edit(name).host = name
+  game = Game.for_practice(puzzle, role)
+  @pairs.put(name, match role {
+    :leader => Pair { game, leader: name }
+    :follower => Pair { game, follower: name }
+  })
+
+  @tell_pair(edit tx, name, game.practice_opening())
 }
 
 pub fn Colony.leave(edit self, edit tx: Tx, name: Name) { @break_up(edit tx, @host_of(name), name) }

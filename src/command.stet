@@ -19,6 +19,7 @@ pub type Command =
   | games
   | lead(MapNumber)
   | follow(Name?)
+  | practice(Role, MapNumber)
   | leave
   | scores(MapNumber?)
   | quit
@@ -26,6 +27,7 @@ pub type Command =
   | as_leader(LeaderMove)
   | as_follower(FollowerMove)
 
+pub type Role = leader | follower
 pub type LeaderMove = map | hint | walk(List<Heading>) | stop | home
 pub type FollowerMove = tap | go | write(Rule) | erase(Int) | rules | release
 
@@ -46,6 +48,9 @@ pub fn parse(line: Str) -> Command {
     ["lead", number] => :lead(parse_map_number(number))
     ["follow"] => :follow(none)
     ["follow", name] => :follow(parse_name(name) else refuse("That isn't a name."))
+    ["practice", "follow"] => :practice(:follower, 1)
+    ["practice", "follow", number] => :practice(:follower, parse_map_number(number))
+    ["practice", ..] => refuse(practice_usage)
     ["leave"] => :leave
     ["scores"] => :scores(none)
     ["scores", number] => :scores(parse_map_number(number))
@@ -78,6 +83,8 @@ pub const rule_grammar = """
     It can end with: if MOOD, then MOOD, or both. MOOD is calm (at first), keen or wary.
     For example: turn left at moss, or turn right at rock if calm then keen
   """
+
+const practice_usage = "Type practice follow [MAP]."
 
 const path_example = "Give a path in n, e, s and w, as in: walk e4 n2 e"
 

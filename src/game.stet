@@ -1,9 +1,9 @@
 // One pair's game on one map: what each player may do, and what each is told.
-part privacy
+part practice, privacy
 
 import ./atlas { MapNumber, Puzzle }
 import ./board { Score }
-import ./command { FollowerMove, LeaderMove, refuse }
+import ./command { FollowerMove, LeaderMove, Role, refuse }
 import ./lone_ant { Trip }
 import ./meadow { Heading, Place }
 import ./pictures
@@ -16,6 +16,7 @@ pub type Game {
   run: Tandem,
   lesson: List<Place>? = none,  // The last route by which the pair reached the food.
   book: Rulebook = Rulebook(),
+  practice: Role? = none,  // The part of a player who practices. The old ant has the other.
 }
   // The pair's path goes from the nest one square at a time, and never onto a rock.
   claim @run.is_sound(@puzzle.field)
@@ -30,16 +31,23 @@ pub type Game {
   claim every method except [play_follower] { @book == old @book }
   claim every method { identical(@puzzle, old @puzzle) }
 
+  // Practice stays practice.
+  claim every method { @practice == old @practice }
+
 // A score, with the map that it was earned on. Only a release makes one, and the boards take
 // nothing else.
 pub type Feat { pub readonly map: MapNumber, pub readonly score: Score, game: ProofOnly<Game> }
   claim @map == @game.puzzle.number and @game.lesson is not none and is_score_of(@game, @score)
 
-// An empty text tells that player nothing. There's a feat if a lone ant has just found the food.
+  // So practice never changes a board.
+  claim @game.practice is none
+
+// An empty text tells that player nothing. There's a feat if a lone ant has just found the food,
+// unless it was practice.
 pub data News { leader: Text = "", follower: Text = "", feat: Feat? = none }
 
 pub fn Game.new(take puzzle: Puzzle) -> Game {
-  claim result.lesson is none and result.book.rules.is_empty()
+  claim result.lesson is none and result.book.rules.is_empty() and result.practice is none
 
   run = Tandem(puzzle.field)
   Game { puzzle: Frozen.of(puzzle), run }
@@ -189,12 +197,13 @@ pub fn Game.play_follower(edit self, move: FollowerMove) -> News {
 
   claim if move is :go { not @run.is_paused }
 
-  // Only a release earns a score, and it does whenever the rules get an ant to the food.
+  // Only a release earns a score. Outside practice, it does whenever the rules get an ant to the
+  // food.
   claim if succeeds and result.feat is some(feat) {
     move is :release and feat.map == @puzzle.number and is_score_of(self, feat.score)
   }
 
-  claim if succeeds and move is :release and result.feat is none {
+  claim if succeeds and move is :release and result.feat is none and @practice is none {
     every count: Int { not is_at_food(self, count) }
   }
 
@@ -237,9 +246,9 @@ fn Game.release(self) -> News {
     feat.map == @puzzle.number and is_score_of(self, feat.score)
   }
 
-  // Rules that get there always earn one.
+  // Outside practice, rules that get there always earn one.
   claim fails == (@lesson is none)
-  claim if succeeds and result.feat is none {
+  claim if succeeds and result.feat is none and @practice is none {
     every count: Int { not is_at_food(self, count) }
   }
 
@@ -247,16 +256,15 @@ fn Game.release(self) -> News {
   trip = lone_ant.walk(@puzzle.field, @book)
   verdict = "A new ant sets out by the rules alone...\n{@verdict(trip)}"
   trail = pictures.overview(@puzzle.field, trip.places(), trip.last_ant().pose)
-  News {
-    leader: "{@book.listing()}\n{trail}\n{verdict}\nTo show another route, type home.",
-    follower: "{verdict}\n{comparison(trip, lesson)}",
-    feat: if trip.ending is :fed {
-      score = Score { steps: trip.steps(), rules: @book.rules.size }
-      Feat { map: @puzzle.number, score, game: proof_only(self) }
-    } else {
-      none
-    },
+  leader: Text = "{@book.listing()}\n{trail}\n{verdict}\nTo show another route, type home."
+  follower: Text = "{verdict}\n{comparison(trip, lesson)}"
+  if trip.ending is :lost { return News { leader, follower } }
+  if @practice is not none {
+    return News { leader: "{leader}\n{unranked}", follower: "{follower}\n{unranked}" }
   }
+
+  score = Score { steps: trip.steps(), rules: @book.rules.size }
+  News { leader, follower, feat: Feat { map: @puzzle.number, score, game: proof_only(self) } }
 }
 
 // A score is the number of steps that a lone ant takes to first reach the food by these rules.

@@ -140,3 +140,16 @@ test "a release names the first step of the leader's route that the ant didn't t
 
   expect game.play_follower(:release).follower.ends_with(remark)
 }
+
+test "the old ant leads along the hint's route on every map, and earns nobody a place" {
+  puzzle = atlas.make(each(1..=atlas.map_count))
+  var game = Game.for_practice(puzzle, :follower)
+  expect not game.is_moving()
+  _ = game.play_follower(:go)
+  while game.is_moving() { _ = game.advance() }
+  expect game.lesson == puzzle.known_trip().moves().map(pose => pose.place)
+
+  for rule in puzzle.solution.rules { _ = game.play_follower(:write(rule)) }
+  news = game.play_follower(:release)
+  expect news.feat is none and news.follower.ends_with(unranked)
+}

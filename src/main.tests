@@ -509,6 +509,70 @@ test "a leader who takes over a name isn't told of the last holder's place" {
   })
 }
 
+// ## Following the old ant
+
+const unranked = "That was practice, so it isn't on the board.\n"
+
+const view_from_nest = "\n  . m # . .\n  t . . . .\n  . . ^ . .\n  # # # # #\n  # # # # #\n"
+
+test "the old ant leads as a human does along the hint's route, and the trip isn't ranked" {
+  with_server(() => {
+    pair_up("cy", "di")
+    _ = say("cy", "walk e1 n2 s6 e8")
+    wait(30s)
+    with_a_human = hear("di")
+
+    arrive("ann")
+    opening = say("ann", "practice follow 1")
+    expect opening.starts_with("You follow the old ant on map 1.")
+    expect opening.contains(view_from_nest) and not shows_far_squares(opening)
+    expect opening.contains("Type go when you're ready.")
+    wait(1m)
+    expect hear("ann") == ""
+
+    resumed = say("ann", "go")
+    wait(30s)
+    expect resumed + hear("ann") == "You're ready to go on.\n{with_a_human}"
+    expect steps_in(with_a_human) == 17
+
+    expect say("ann", "release").ends_with("It left your leader's route at step 2.\n")
+    _ = say("ann", "turn left at rock\nturn back at twig")
+    expect say("ann", "release") == """
+      A new ant sets out by the rules alone...
+      It finds the food in 17 steps! Par is 17.
+      It never left your leader's route.
+      {unranked}
+      """
+    expect say("ann", "scores 1") == "No lone ant has found the food on map 1 yet.\n"
+
+    power_loss()
+    start([])
+    arrive("eve")
+    expect say("eve", "scores 1") == "No lone ant has found the food on map 1 yet.\n"
+  })
+}
+
+test "a tap holds the old ant until go, and its follower can't see the map or steer" {
+  with_server(() => {
+    arrive("ann")
+    expect say("ann", "practice follow").starts_with("You follow the old ant on map 1.")
+    expect say("ann", "release") == "! Your leader has to show you the food first.\n"
+    for line in ["map", "hint", "walk e", "stop"] {
+      expect say("ann", line) == "! Only the leader can do that.\n"
+    }
+
+    _ = write_bytes_until("ann", "go\n", 10s, sofar => sofar.bytes().contains("Step 3:"))
+    expect say("ann", each("tap", "")).starts_with("You tap, and your leader waits.")
+    wait(1m)
+    expect hear("ann") == ""
+
+    resumed = say("ann", "go")
+    wait(30s)
+    rest = resumed + hear("ann")
+    expect rest.starts_with("You're ready to go on.\nStep 4: ") and steps_in(rest) == 14
+  })
+}
+
 // ## Players who misbehave
 
 test "a flood of lines is slowed, and each is still answered" {

@@ -13,6 +13,7 @@ data Knowledge {
   is_leader_stopped: Bool,
   has_seen_food: Bool,
   book: Rulebook,
+  practice: Role?,
 }
 
 fn Game.knowledge(self) -> Knowledge {
@@ -25,6 +26,7 @@ fn Game.knowledge(self) -> Knowledge {
     is_leader_stopped: @run.plan.is_empty(),
     has_seen_food: @lesson is not none,
     book: @book,
+    practice: @practice,
   }
 }
 
@@ -63,6 +65,7 @@ pub proof fn the_opening_tells_no_more(here: Game, there: Game, leader: Str, fol
   require here.knowledge() == there.knowledge()
 
   claim here.opening(leader, follower).follower == there.opening(leader, follower).follower
+  claim here.practice_opening().follower == there.practice_opening().follower
 }
 
 pub fn its_own_move_tells_no_more(edit here: Game, edit there: Game, move: FollowerMove) -> Bool

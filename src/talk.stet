@@ -6,7 +6,7 @@ import rate_limit { Bucket, BucketLimit }
 import shared_state
 import tasks
 import server/listener
-import ./atlas
+import ./atlas { MapNumber, Puzzle }
 import ./colony { Shared }
 import ./command { FollowerMove, Name, refuse }
 import ./game { Game }
@@ -102,12 +102,15 @@ fn carry_out(name: Name, line: Str) -> Next {
     :who => tell(name, shared_state.read(Shared, state => state.roll_call()))
     :games => tell(name, shared_state.read(Shared, state => state.open_games()))
     :lead(number) => {
-      // Making a map takes a few milliseconds, which other players shouldn't have to wait for.
-      puzzle = cores.compute(() => atlas.make(number)) else refuse("The server is busy. Try again.")
+      puzzle = make_map(number)
       shared_state.change(Shared, (state, tx) => state.lead(edit tx, name, Game(puzzle)))
     }
     :follow(leader) =>
       shared_state.change(Shared, (state, tx) => state.follow(edit tx, name, leader))
+    :practice(role, number) => {
+      puzzle = make_map(number)
+      shared_state.change(Shared, (state, tx) => state.practice(edit tx, name, role, puzzle))
+    }
     :leave => shared_state.change(Shared, (state, tx) => state.leave(edit tx, name))
     :scores(none) => tell(name, database.state().records_in_words())
     :scores(some(map)) => tell(name, database.state().board_in_words(map))
@@ -121,6 +124,11 @@ fn carry_out(name: Name, line: Str) -> Next {
   }
 
   :carry_on
+}
+
+// Making a map takes a few milliseconds, which other players shouldn't have to wait for.
+fn make_map(number: MapNumber) -> Puzzle {
+  cores.compute(() => atlas.make(number)) else refuse("The server is busy. Try again.")
 }
 
 fn play_follower(name: Name, move: FollowerMove) {
