@@ -172,7 +172,12 @@ pub fn Colony.is_following(self, name: Name) -> Bool {
 
 pub fn Colony.play_leader(edit self, edit tx: Tx, name: Name, move: LeaderMove) {
   host = @host_of(name)
-  if @is_following(name) { refuse("Only the leader can do that.") }
+  if @is_following(name) {
+    if move is not :home { refuse("Only the leader can do that.") }
+    news = @pairs.at_to_edit(host).game.lead_again()
+    return @tell_pair(edit tx, host, news)
+  }
+
   if move is :walk(_) and @waiting.has(name) { refuse("Wait for a follower before you set off.") }
   news = @pairs.at_to_edit(host).game.play_leader(move)
   @tell_pair(edit tx, host, news)

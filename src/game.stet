@@ -131,12 +131,13 @@ pub fn Game.play_leader(edit self, move: LeaderMove) -> News {
     }
     :home => {
       if not @run.go_home(@puzzle.field) { refuse("Your follower has tapped. Wait for their go.") }
-      News {
-        leader: @leader_view(),
-        follower: "Your leader takes you back to the nest.\n{pictures.close_up(@glimpse())}",
-      }
+      News { leader: @leader_view(), follower: @back_at_nest() }
     }
   }
+}
+
+fn Game.back_at_nest(self) -> Text {
+  "Your leader takes you back to the nest.\n{pictures.close_up(@glimpse())}"
 }
 
 fn Game.hint(self) -> Text {

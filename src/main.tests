@@ -573,6 +573,36 @@ test "a tap holds the old ant until go, and its follower can't see the map or st
   })
 }
 
+test "the old ant's follower can go home to be led again, but not during a pause" {
+  with_server(() => {
+    arrive("ann")
+    _ = say("ann", "practice follow")
+    expect say("ann", "home") == "! You're in a pause. Type go first.\n"
+    _ = write_bytes_until("ann", "go\n", 10s, sofar => sofar.bytes().contains("Step 3:"))
+    _ = say("ann", "tap")
+    expect say("ann", "home") == "! You're in a pause. Type go first.\n"
+
+    // Going home before the food earns no release.
+    expect say("ann", "go\nhome").contains("Your leader takes you back to the nest.")
+    expect say("ann", "release") == "! Your leader has to show you the food first.\n"
+
+    _ = say("ann", "go")
+    wait(30s)
+    expect say("ann", "turn left at rock").contains("Food!")
+    expect say("ann", "home")
+      == "Your leader takes you back to the nest.{view_from_nest}"
+        + "You're the ^, facing up, on the nest.\nType go when you're ready.\n"
+    wait(1m)
+    expect say("ann", "rules") == "Rules (1 of 5):\n  1. turn left at rock\n"
+    expect say("ann", "release").starts_with("A new ant sets out")
+
+    resumed = say("ann", "go")
+    wait(30s)
+    again = resumed + hear("ann")
+    expect again.starts_with("You're ready to go on.\nStep 1: ") and steps_in(again) == 17
+  })
+}
+
 // ## Players who misbehave
 
 test "a flood of lines is slowed, and each is still answered" {

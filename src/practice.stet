@@ -12,12 +12,26 @@ pub fn Game.for_practice(take puzzle: Puzzle, role: Role) -> Game {
 }
 
 pub fn Game.practice_opening(self) -> News {
-  News { follower: "{@opening("the old ant", "").follower}\n{prompt_to_go}" }
+  News { follower: "{@opening("the old ant", "").follower}\n{prompt_to_go}\n{home_tip}" }
 }
 
 // ## The old ant leads
 
 const prompt_to_go = "Type go when you're ready."
+const home_tip = "Later, you can type home to be led again."
+
+// The follower's `home`, which only the old ant heeds.
+pub fn Game.lead_again(edit self) -> News {
+  // It can't end a pause, or move the pair during one.
+  claim fails == (@practice != :follower or old @run.is_paused)
+  claim if fails { @run == old @run }
+  claim if succeeds { @run.is_paused and @run.pose == @puzzle.field.start() }
+
+  if @practice != :follower { refuse("Only the leader can do that.") }
+  if @run.is_paused { refuse("You're in a pause. Type go first.") }
+  @run = old_ants_run(@puzzle)
+  News { follower: "{@back_at_nest()}\n{prompt_to_go}" }
+}
 
 // The old ant waits at the nest, with the hint's route for its plan.
 fn old_ants_run(puzzle: Puzzle) -> Tandem {

@@ -53,6 +53,11 @@ fn hear_own_move(edit game: Game, move: FollowerMove) -> Heard {
   :news(news.follower)
 }
 
+fn hear_own_home(edit game: Game) -> Heard {
+  news = game.lead_again() catch refusal { return :refusal(refusal.reason) }
+  :news(news.follower)
+}
+
 fn hear_leader_move(edit game: Game, move: LeaderMove) -> Heard {
   news = game.play_leader(move) catch _ { return :news("") }
   :news(news.follower)
@@ -83,7 +88,14 @@ pub fn a_release_tells_no_more(edit here: Game, edit there: Game) -> Bool fails 
   hear_own_move(edit here, :release) == hear_own_move(edit there, :release)
 }
 
-// These two can move the pair, so the follower may also be told what's near it afterward.
+// These can move the pair, so the follower may also be told what's near it afterward.
+
+pub fn its_own_home_tells_no_more(edit here: Game, edit there: Game) -> Bool fails nothing {
+  claim result
+
+  if here.knowledge() != there.knowledge() { return true }
+  hear_own_home(edit here) == hear_own_home(edit there) or here.knowledge() != there.knowledge()
+}
 
 pub fn a_leader_move_tells_no_more(edit here: Game, edit there: Game, move: LeaderMove) -> Bool
     fails nothing {
