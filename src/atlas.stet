@@ -5,7 +5,7 @@
 import random { Rng }
 import ./lone_ant
 import ./meadow { Ground, Landmark, Meadow, Place, Turn }
-import ./rulebook { Cue, Mood, Rule, Rulebook, Trigger }
+import ./rulebook { Mood, Rule, Rulebook, Trigger, all_cues }
 
 pub const map_count = 99
 pub const last_gentle_map = 9
@@ -127,10 +127,6 @@ fn scout(field: Meadow, book: Rulebook, steps: Int) -> List<Place> {
   }
 
   places
-}
-
-fn all_cues() -> List<Cue> {
-  Landmark.all.map(landmark => Cue.underfoot(landmark)) + [Cue.rock_ahead]
 }
 
 fn random_rulebook(edit rng: Rng, level: Level) -> Rulebook {

@@ -8,6 +8,10 @@ pub type Mood = calm | keen | wary
 
 pub type Cue = rock_ahead | underfoot(Landmark)
 
+pub fn all_cues() -> List<Cue> {
+  Landmark.all.map(landmark => Cue.underfoot(landmark)) + [Cue.rock_ahead]
+}
+
 // When a rule applies. With no mood, it applies in any.
 pub data Trigger { cue: Cue, mood: Mood? = none }
 
@@ -74,6 +78,10 @@ fn Rulebook.rule_for(self, senses: Senses, mood: Mood) -> Rule? {
   @rules.filter(rule => rule.trigger.is_met(senses, mood)).max_by(rule => rule.trigger.precedence())
 }
 
+pub fn Rule.decision(self, mood: Mood) -> Decision {
+  Decision { turn: @turn, mood: @new_mood else mood }
+}
+
 pub fn Rulebook.decide(self, senses: Senses, mood: Mood) -> Decision {
   // An ant never turns or changes its mood unless a written rule that applies says so.
   claim result == Decision { turn: :straight, mood } or any rule in @rules {
@@ -87,7 +95,7 @@ pub fn Rulebook.decide(self, senses: Senses, mood: Mood) -> Decision {
   }
 
   rule = @rule_for(senses, mood) else return Decision { turn: :straight, mood }
-  Decision { turn: rule.turn, mood: rule.new_mood else mood }
+  rule.decision(mood)
 }
 
 // ## Writing the rules
