@@ -111,9 +111,9 @@ pub fn walk(field: Meadow, book: Rulebook) -> Trip {
 }
 
 // There are only so many different ants, which is why every walk ends.
-const ant_count = meadow.width * meadow.height * 4 * 3
+pub const ant_count = meadow.width * meadow.height * 4 * 3
 
-spec fn ant_number(ant: Ant) -> Int {
+pub fn ant_number(ant: Ant) -> Int {
   ((ant.pose.place.y * meadow.width + ant.pose.place.x) * 4 + Int(ant.pose.heading)) * 3
     + Int(ant.mood)
 }
