@@ -4,7 +4,7 @@ import shared_state { KeyQueue, SharedState, Table, Tx, Visitor }
 import tasks
 import ./atlas { Puzzle }
 import ./command { FollowerMove, LeaderMove, Name, Role, refuse }
-import ./game { Game, News }
+import ./game { Game, News, Question, Thought }
 import ./scores { Finish }
 
 const max_outbox_size = 64 << 10  // A player who falls further behind than this is disconnected.
@@ -25,12 +25,14 @@ pub type Colony {
   players: Table<Name, Player> = Table(),
   pairs: Table<Name, Pair> = Table(),    // By the host's name.
   waiting: KeyQueue<Name> = KeyQueue(),  // The leaders who have no follower yet.
+  asking: KeyQueue<Name> = KeyQueue(),   // The leaders whose old ant has yet to start thinking.
 }
 
 fn Colony.visit_tables(edit self, edit visitor: Visitor) {
   @players.visit(edit visitor)
   @pairs.visit(edit visitor)
   @waiting.visit(edit visitor)
+  @asking.visit(edit visitor)
 }
 
 pub fn new() -> SharedState<Colony> { shared_state.new(Colony {}, Colony.visit_tables) }
@@ -162,6 +164,7 @@ fn Colony.break_up(edit self, edit tx: Tx, host: Name, leaver: Name) {
 
   @pairs.remove(host)
   @waiting.remove(host)
+  @asking.remove(host)
 }
 
 // ## Playing
@@ -205,5 +208,29 @@ pub fn Colony.moving_hosts(self) -> List<Name> {
 pub fn Colony.advance(edit self, edit tx: Tx, host: Name) {
   edit pair = @pairs.get_to_edit(host) else return
   news = pair.game.advance()
+  if pair.game.question() is not none and not @asking.has(host) {
+    @asking.push_back(host)
+    tx.wake_all(question_added)
+  }
+
+  @tell_pair(edit tx, host, news)
+}
+
+// ## The old ant's thinking
+
+pub const question_added = tasks.Notify.new()
+
+// Takes the question that has waited longest, and skips those whose leader has gone home.
+pub fn Colony.next_question(edit self) -> (Name, Question)? {
+  loop {
+    host = try @asking.pop_front()
+    if @pairs.at(host).game.question() is some(question) { return (host, question) }
+  }
+}
+
+// The host may have left or begun another game since the question was taken.
+pub fn Colony.answer(edit self, edit tx: Tx, host: Name, thought: Thought) {
+  edit pair = @pairs.get_to_edit(host) else return
+  news = pair.game.hear_old_ant(thought)
   @tell_pair(edit tx, host, news)
 }

@@ -48,6 +48,8 @@ pub fn parse(line: Str) -> Command {
     ["lead", number] => :lead(parse_map_number(number))
     ["follow"] => :follow(none)
     ["follow", name] => :follow(parse_name(name) else refuse("That isn't a name."))
+    ["practice", "lead"] => :practice(:leader, 1)
+    ["practice", "lead", number] => :practice(:leader, parse_map_number(number))
     ["practice", "follow"] => :practice(:follower, 1)
     ["practice", "follow", number] => :practice(:follower, parse_map_number(number))
     ["practice", ..] => refuse(practice_usage)
@@ -84,7 +86,7 @@ pub const rule_grammar = """
     For example: turn left at moss, or turn right at rock if calm then keen
   """
 
-const practice_usage = "Type practice follow [MAP]."
+const practice_usage = "Usage: practice follow [MAP], or practice lead [MAP]"
 
 const path_example = "Give a path in n, e, s and w, as in: walk e4 n2 e"
 

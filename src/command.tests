@@ -24,3 +24,14 @@ expect parse(each("Turn left at MOSS", "go straight at twig then keen", "back at
 expect parse("turn left") fails Refusal { reason: rule_grammar }
 
 expect path_in_words([:east, :east, :north, :east]) == "e2 n1 e1"
+
+expect parse("Practice LEAD") == :practice(:leader, 1)
+expect parse("practice follow 99") == :practice(:follower, 99)
+
+expect parse(each("practice", "practice both", "practice 1", "practice lead 1 2")) fails Refusal {
+  reason: practice_usage,
+}
+
+expect parse(each("practice lead 0", "practice follow 100", "practice lead x")) fails Refusal {
+  reason: "The maps are numbered from 1 to 99.",
+}

@@ -5,7 +5,8 @@ import ./atlas { MapNumber, Puzzle }
 import ./board { Score }
 import ./command { FollowerMove, LeaderMove, Role, refuse }
 import ./lone_ant { Trip }
-import ./meadow { Heading, Place }
+import ./meadow { Heading, Meadow, Place, Pose }
+import ./old_ant
 import ./pictures
 import ./rulebook { Rulebook }
 import ./sight { Glimpse }
@@ -16,7 +17,8 @@ pub type Game {
   run: Tandem,
   lesson: List<Place>? = none,  // The last route by which the pair reached the food.
   book: Rulebook = Rulebook(),
-  practice: Role? = none,  // The part of a player who practices. The old ant has the other.
+  practice: Role? = none,       // The part of a player who practices. The old ant has the other.
+  is_answer_due: Bool = false,  // The old ant has been led to the food, and has yet to speak.
 }
   // The pair's path goes from the nest one square at a time, and never onto a rock.
   claim @run.is_sound(@puzzle.field)
@@ -131,6 +133,7 @@ pub fn Game.play_leader(edit self, move: LeaderMove) -> News {
     }
     :home => {
       if not @run.go_home(@puzzle.field) { refuse("Your follower has tapped. Wait for their go.") }
+      @is_answer_due = false
       News { leader: @leader_view(), follower: @back_at_nest() }
     }
   }
@@ -352,6 +355,7 @@ pub fn Game.advance(edit self) -> News {
   stride = "Step {count}: {pictures.stride(turn, @glimpse())}"
   if @run.has_arrived(@puzzle.field) {
     @lesson = @run.walked
+    @is_answer_due = @practice == :leader
     return News {
       leader: "You reach the food in {steps(count)}. Now it's up to your follower's rules.",
       follower: """

@@ -153,3 +153,28 @@ test "the old ant leads along the hint's route on every map, and earns nobody a 
   news = game.play_follower(:release)
   expect news.feat is none and news.follower.ends_with(unranked)
 }
+
+fn lead_to_food(edit game: Game, path: [Heading]) -> Thought {
+  _ = game.play_leader(:home)
+  _ = game.play_leader(:walk(path))
+  while game.is_moving() { _ = game.advance() }
+  (game.question() else panic("the old ant has been led to the food")).ponder()
+}
+
+test "an answer is dropped if the leader has gone home, whatever they've walked since" {
+  puzzle = Puzzle.checked(1, meadow_from(["N.F", "..."]), Rulebook()) else panic("it's solved")
+  var game = Game.for_practice(puzzle, :leader)
+  early = lead_to_food(edit game, [:east, :east])
+  _ = game.play_leader(:home)
+  expect game.hear_old_ant(early).leader == ""
+
+  late = lead_to_food(edit game, [:south, :east, :east, :north])
+  expect game.hear_old_ant(early).leader == ""
+  _ = game.play_leader(:stop)
+  expect game.hear_old_ant(late).leader.starts_with("The old ant is stumped")
+  expect game.hear_old_ant(late).leader == ""
+
+  // Nor does it reach a later game, whether that's practice or not.
+  var next = each(Game(puzzle), Game.for_practice(puzzle, :leader))
+  expect next.hear_old_ant(late).leader == ""
+}

@@ -1,5 +1,6 @@
 // Follow My Taps: a game for pairs of players, who connect with any line-by-line client.
 import cli
+import cores
 import net
 import shared_state
 import system
@@ -19,11 +20,13 @@ claim never uses saved_state.Database.change except [scores.record]
 claim never uses board.Board.enter except [scores.Scores.enter, board.Board.follows_from]
 claim never uses atlas.Puzzle.checked except [atlas.make]
 
-// The whole map is drawn only for someone who starts to lead, or in a move that privacy.stet
-// covers.
+// The whole map is drawn only for someone who starts to lead, in an answer that tells a follower
+// nothing, or in a move that privacy.stet covers.
 claim never uses pictures.overview except [
   colony.Colony.lead,
+  game.Game.hear_old_ant,
   game.Game.play_leader,
+  game.Game.practice_opening,
   game.Game.release,
 ]
 
@@ -54,7 +57,9 @@ fn serve(options: Options) {
     port => Console.line("listening on {options.listen.line_with_port(port)}"),
     connection => talk.handle_connection(edit connection),
     talk.send_goodbye,
-    background: () => keep_pace(options.pace),
+    background: () => {
+      _ = tasks.all(() => keep_pace(options.pace), think_for_old_ants)
+    },
   )
   if not has_listened { tasks.quit(1) }
 }
@@ -70,4 +75,19 @@ fn keep_pace(pace: Pace) {
       }
     }
   }
+}
+
+// The thinking is done on other threads, so that every game keeps its pace meanwhile.
+fn think_for_old_ants() {
+  tasks.workers(
+    max_tasks: cores.count(),
+    () => colony.question_added.wait_for_item(
+      () => shared_state.change(Shared, (state, _) => state.next_question())
+    ),
+    ((host, question)) => {
+      // This has no deadline, so it's given up only when the server stops.
+      thought = cores.compute(() => question.ponder()) else return
+      shared_state.change(Shared, (state, tx) => state.answer(edit tx, host, thought))
+    },
+  )
 }

@@ -603,6 +603,86 @@ test "the old ant's follower can go home to be led again, but not during a pause
   })
 }
 
+// ## Leading the old ant
+
+// Returns what the leader hears once the pair has set off.
+fn lead_old_ant(name: Str, path: Str) -> Text {
+  expect say(name, "walk {path}").contains("On your way.\n")
+  wait(30s)
+  hear(name)
+}
+
+test "the old ant writes rules that a human pair can type, and only theirs are ranked" {
+  with_server(() => {
+    arrive("eve")
+    opening = say("eve", "practice lead 1")
+    expect opening.starts_with("Map 1. Par is 17 steps.")
+    expect opening.contains("The old ant is right behind you.")
+    for line in ["tap", "go", "turn left at moss", "rules", "erase 1", "release"] {
+      expect say("eve", line) == "! Only the follower can do that.\n"
+    }
+
+    expect say("eve", "") == "" and say("eve", "hint").contains("walk e1 n2 s6 e8")
+
+    heard = lead_old_ant("eve", "e s4 e8")
+    lines = heard.lines()
+    expect lines[0].starts_with("You reach the food in 13 steps.") and lines[1] == "Rules (2 of 5):"
+    expect heard.contains("It finds the food in 13 steps!") and heard.ends_with(unranked)
+    expect say("eve", "scores") == "No lone ant has found any food yet.\n"
+
+    prepare("ann", "bob", "{lines[2].trim_prefix("  1. ")}\n{lines[3].trim_prefix("  2. ")}")
+    _ = say("bob", "release")
+    ranked = "A new record! ann and bob take place 1 on map 1.\n"
+    expect heard.cut('\n').1 == hear("ann").replace(ranked, unranked)
+    expect say("eve", "scores 1")
+      == "Shortest trips on map 1:\n  1. 13 steps, 2 rules, by ann and bob\n"
+  })
+}
+
+fn stumped(step: Int) -> Text {
+  "The old ant is stumped: no 5 rules keep to your route as far as step {step}.\n"
+}
+
+test "the old ant thinks afresh about each route, and says where it's stumped" {
+  with_server(() => {
+    arrive("ann")
+    _ = say("ann", "practice lead")
+    first = lead_old_ant("ann", "s4 e9")
+    expect first.contains(stumped(1)) and first.contains("\n  # > . # ") and not first.contains("*")
+    expect first.ends_with("To try another route, type home.\n") and not first.contains("Rules")
+
+    _ = say("ann", "home")
+    second = lead_old_ant("ann", "e s e7 s3 e")
+    expect second.contains(stumped(3))
+    expect second.contains("\n  # N * # ") and second.contains("\n  # . v . ")
+
+    _ = say("ann", "home")
+    third = lead_old_ant("ann", "e n2 s6 e8")
+    expect third.contains("Rules (2 of 5):") and third.contains("It finds the food in 17 steps!")
+
+    // It answers once for each arrival, and the same route gives the same rules.
+    _ = say("ann", "stop")
+    wait(1m)
+    expect hear("ann") == ""
+    _ = say("ann", "home")
+    expect lead_old_ant("ann", "e n2 s6 e8") == third
+  })
+}
+
+test "a stumped old ant's arrow faces as the pair did before that step" {
+  with_server(() => {
+    arrive("ann")
+    _ = say("ann", "practice lead 3")
+    heard = lead_old_ant("ann", "e6 s3 e5 s2 e2")
+    rows = heard.cut_text(stumped(15)).1?.lines() else panic("it isn't stumped at step 15")
+    nest = atlas.make(3).field.nest
+    expect rows[nest.y + 1 + 3].words().get(nest.x + 1 + 11) == ">"
+
+    // The other 13 squares of the route so far are in stars and capitals, and no later ones.
+    expect rows[..13].join("").bytes.count(byte => "*ACMPT".has(byte)) == 13
+  })
+}
+
 // ## Players who misbehave
 
 test "a flood of lines is slowed, and each is still answered" {

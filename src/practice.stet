@@ -12,7 +12,9 @@ pub fn Game.for_practice(take puzzle: Puzzle, role: Role) -> Game {
 }
 
 pub fn Game.practice_opening(self) -> News {
-  News { follower: "{@opening("the old ant", "").follower}\n{prompt_to_go}\n{home_tip}" }
+  news = @opening(leader: "the old ant", follower: "The old ant")
+  if @practice == :leader { return News { leader: "{@leader_view()}\n{news.leader}" } }
+  News { follower: "{news.follower}\n{prompt_to_go}\n{home_tip}" }
 }
 
 // ## The old ant leads
@@ -45,4 +47,56 @@ fn old_ants_run(puzzle: Puzzle) -> Tandem {
 
   run.pause()
   run
+}
+
+// ## The old ant follows
+
+// Thinking takes too long to do in a game's move, so it's done on a copy of what it needs.
+pub data Question { field: Meadow, route: List<Place> }
+
+pub type Thought { question: Question, answer: old_ant.Answer }
+
+pub fn Question.ponder(self) -> Thought {
+  Thought { question: self, answer: old_ant.think(@field, @route) }
+}
+
+// What the old ant has yet to answer, if anything.
+pub fn Game.question(self) -> Question? {
+  if @is_answer_due { Question { field: @puzzle.field, route: @run.walked } } else { none }
+}
+
+pub fn Game.hear_old_ant(edit self, thought: Thought) -> News fails nothing {
+  // An answer is dropped unless it's about the route that the pair has just walked, and is the
+  // first to come.
+  claim if (old self).question() != thought.question { result.leader == "" }
+  claim if result.leader != "" { @question() is none }
+  claim result.follower == "" and result.feat is none and @run == old @run
+
+  if @question() != thought.question { return News {} }
+  @is_answer_due = false
+  match thought.answer {
+    :rules(book) => {
+      news = Game { ..self, book }.release() catch _ { panic("the pair has reached the food") }
+      News { leader: news.leader }
+    }
+    :stumped(step) => News { leader: @stumped_at(step) }
+  }
+}
+
+fn Game.stumped_at(self, step: Int) -> Text {
+  kept = @run.walked[..step - 1]
+  """
+    The old ant is stumped: no {rulebook.allowance} rules keep to your route as far as step {step}.
+    {pictures.overview(@puzzle.field, kept, pose_after(@puzzle.field, kept))}
+    The arrow is where that step begins. To try another route, type home.
+    """
+}
+
+// Where a pair is after these steps from the nest, and the way that the last one left it facing.
+fn pose_after(field: Meadow, route: [Place]) -> Pose {
+  place = route.last() else return field.start()
+  from = route.get(route.size - 2) else field.nest
+  heading = Heading.all.first_where(heading => from.moved(heading.dx, heading.dy) == place)
+    else panic("each step goes to the next square")
+  Pose { place, heading }
 }
