@@ -5,6 +5,7 @@ import tasks
 import ./atlas { Puzzle }
 import ./command { FollowerMove, LeaderMove, Name, Role, refuse }
 import ./game { Game, News, Question, Thought }
+import ./help
 import ./scores { Finish }
 
 const max_outbox_size = 64 << 10  // A player who falls further behind than this is disconnected.
@@ -102,7 +103,7 @@ fn listing(title: Str, names: [Name], describe: fn(Name) -> Text) -> Text {
 
 pub fn Colony.open_games(self) -> Text {
   if @waiting.is_empty() {
-    return "Nobody is waiting for a follower. Type lead to start a game."
+    return "Nobody is waiting for a follower. Type lead to start a game. {help.practice_tip}"
   }
 
   listing(
@@ -131,7 +132,9 @@ pub fn Colony.lead(edit self, edit tx: Tx, name: Name, game: Game) {
 // With no leader given, joins the one who has waited longest.
 pub fn Colony.follow(edit self, edit tx: Tx, name: Name, wanted: Name?) {
   @check_is_free(name)
-  leader = wanted else @waiting.first() else refuse("Nobody is waiting for a follower.")
+  leader = wanted
+    else @waiting.first()
+    else refuse("Nobody is waiting for a follower. {help.practice_tip}")
   if not @waiting.has(leader) { refuse("{leader} isn't waiting for a follower.") }
   @waiting.remove(leader)
   @players.at_to_edit(name).host = leader

@@ -17,8 +17,10 @@ pub const banner = """
   """
 
 pub fn welcome(name: Str) -> Text {
-  "Welcome, {name}. Type lead to start a game, follow to join one, or help."
+  "Welcome, {name}. Type lead to start a game, follow to join one, or help. {practice_tip}"
 }
+
+pub const practice_tip = "To play alone, type practice follow or practice lead."
 
 pub const commands = """
   Finding a partner:
@@ -26,6 +28,11 @@ pub const commands = """
     follow [NAME]  join a leader, and games lists those who are waiting
     scores [MAP]   the shortest trips
     who, leave, quit
+  Playing alone, which isn't scored:
+    practice follow [MAP]
+                   follow the old ant, and type home to be led again
+    practice lead [MAP]
+                   lead the old ant, and see if any rules can follow your route
   As the leader:
     walk e4 n2 e   add to your path: 4 steps east, 2 north and 1 east
     stop           drop the rest of the path

@@ -103,10 +103,21 @@ fn pair_up(leader: Str, follower: Str) {
   expect hear(leader).starts_with("{follower} is right behind you.")
 }
 
+const practice_tip = "To play alone, type practice follow or practice lead.\n"
+
+test "someone who is alone is told about practice" {
+  with_server(() => {
+    expect say("ann", "ann").ends_with(practice_tip)
+    expect say("ann", each("games", "follow")).ends_with(practice_tip)
+    listed = say("ann", "help")
+    expect listed.contains("practice follow [MAP]") and listed.contains("practice lead [MAP]")
+  })
+}
+
 test "a follower joins the leader who has waited longest" {
   with_server(() => {
     for name in ["zoe", "ann", "bob"] { arrive(name) }
-    expect say("bob", "follow") == "! Nobody is waiting for a follower.\n"
+    expect say("bob", "follow") == "! Nobody is waiting for a follower. {practice_tip}"
     expect say("zoe", "lead 7").ends_with("Waiting for someone to type: follow zoe\n")
     _ = say("ann", "lead")
     expect say("bob", "games") == "Waiting for a follower:\n  zoe, on map 7\n  ann, on map 1\n"
