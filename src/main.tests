@@ -694,6 +694,54 @@ test "a stumped old ant's arrow faces as the pair did before that step" {
   })
 }
 
+// ## Practice among other players
+
+test "a practice game is the player's own, and ends when they leave or drop out" {
+  with_server(() => {
+    for name in ["ann", "bob"] { arrive(name) }
+    for line in ["practice", "practice both", "practice lead 0", "practice follow 100"] {
+      expect say("ann", line).starts_with("! ")
+    }
+
+    line = each("practice lead", "practice follow")
+    opening = say("ann", line)
+    for other in ["lead 2", "follow", "practice lead 2", "practice follow 2"] {
+      expect say("ann", other) == "! You're in a game. Type leave first.\n"
+    }
+
+    expect say("bob", "games").starts_with("Nobody is waiting")
+    expect say("bob", "follow").starts_with("! Nobody is waiting")
+    expect say("bob", "follow ann") == "! ann isn't waiting for a follower.\n"
+    expect say("bob", "who") == "2 ants here:\n  ann\n  bob\n"
+    expect say("bob", line) == opening
+
+    expect say("bob", "leave").starts_with("You left, so the game is over.")
+    close("ann")
+    wait(1s)
+    arrive("ann")
+    _ = say("ann", "lead")
+    expect say("bob", "follow").starts_with("You follow ann")
+    expect say("bob", "home") == "! Only the leader can do that.\n"
+    expect say("bob", line) == "! You're in a game. Type leave first.\n"
+  })
+}
+
+test "leaders who reach the food on the same beat each hear about their own route" {
+  with_server(() => {
+    for i in 0..6 {
+      arrive("p{i}")
+      _ = say("p{i}", "practice lead")
+    }
+
+    // Both routes take 13 steps.
+    paths = ["e s4 e8", "s4 e9"]
+    heard = simulate(only: [], () => tasks.map_index(6, i => lead_old_ant("p{i}", paths[i % 2])))
+    for i, news in heard {
+      expect news.count(unranked) == 1 - i % 2 and news.count(stumped(1)) == i % 2
+    }
+  })
+}
+
 // ## Players who misbehave
 
 test "a flood of lines is slowed, and each is still answered" {
@@ -761,6 +809,8 @@ type Act =
   | lead
   | follow_anyone
   | follow(Player)
+  | practice_leading
+  | practice_following
   | leave
   | drop_out
   | map
@@ -777,13 +827,17 @@ type Act =
 type Happening = act(Player, Act) | beat
 type Happenings = List<Happening> where it.size <= 20
 
+// In practice, the part that has no player is the old ant's.
 data ModelGame {
-  leader: Player,
+  map: Int,
+  leader: Player? = none,
   follower: Player? = none,
+  is_practice: Bool = false,
   steps: Int = 0,
   planned: Int = 0,
   is_paused: Bool = false,
   has_rule: Bool = false,
+  has_seen_food: Bool = false,
 }
 
 // The games, oldest first.
@@ -792,8 +846,8 @@ data Model { games: List<ModelGame> = [] }
 // How each player's news has to begin. Anyone who isn't listed has to hear nothing.
 type Told = List<(Player, Text)>
 
-fn map_of(leader: Player) -> Int {
-  if leader is :cy { 2 } else { 1 }
+fn map_of(host: Player) -> Int {
+  if host is :cy { 2 } else { 1 }
 }
 
 fn Model.find(self, player: Player) -> Int? {
@@ -805,6 +859,8 @@ fn Model.line(self, player: Player, act: Act) -> Text {
     :lead => "lead {map_of(player)}"
     :follow_anyone => "follow"
     :follow(leader) => "follow {leader.name}"
+    :practice_leading => "practice lead {map_of(player)}"
+    :practice_following => "practice follow 1"
     :leave => "leave"
     :drop_out => panic("dropping out isn't a line")
     :map => "map"
@@ -827,17 +883,20 @@ fn Model.line(self, player: Player, act: Act) -> Text {
 fn Model.act(edit self, player: Player, act: Act) -> Told {
   at = @find(player) else return @act_alone(player, act)
   match act {
-    :lead | :follow_anyone | :follow(_) => [(player, "! You're in a game.")]
+    :lead | :follow_anyone | :follow(_) | :practice_leading | :practice_following => [
+      (player, "! You're in a game."),
+    ]
     :leave | :drop_out => {
       ended = @games.remove(at)
       var told: Told = if act is :leave { [(player, "You left")] } else { [] }
-      partner = if ended.leader == player { ended.follower } else { some(ended.leader) }
+      partner = if ended.leader == player { ended.follower } else { ended.leader }
       if partner is some(other) { told.push((other, "{player.name} left")) }
       told
     }
+    :home if @games[at].leader is none => @games[at].lead_again(player)
     :map | :hint | :walk | :stop | :home => {
       if @games[at].leader != player { return [(player, "! Only the leader can do that.\n")] }
-      @games[at].act_as_leader(act)
+      @games[at].act_as_leader(player, act)
     }
     :tap | :go | :write | :erase | :release => {
       if @games[at].leader == player { return [(player, "! Only the follower can do that.\n")] }
@@ -849,16 +908,31 @@ fn Model.act(edit self, player: Player, act: Act) -> Told {
 fn Model.act_alone(edit self, player: Player, act: Act) -> Told {
   match act {
     :lead => {
-      @games.push(ModelGame { leader: player })
+      @games.push(ModelGame { map: map_of(player), leader: player })
       [(player, "Map {map_of(player)}.")]
+    }
+    :practice_leading => {
+      @games.push(ModelGame { map: map_of(player), leader: player, is_practice: true })
+      [(player, "Map {map_of(player)}.")]
+    }
+    :practice_following => {
+      @games.push(ModelGame {
+        map: 1,
+        follower: player,
+        is_practice: true,
+        planned: 17,
+        is_paused: true,
+      })
+
+      [(player, "You follow the old ant on map 1.")]
     }
     :follow_anyone | :follow(_) => {
       wanted: Player? = if act is :follow(named) { named } else { none }
       at = @games.find_where(
-        each => each.follower is none and (wanted is none or wanted == each.leader)
+        each => each.is_waiting() and (wanted is none or wanted == each.leader)
       ) else return [(player, "! {if wanted is some(named) { named.name } else { "Nobody" }} is")]
       @games[at].follower = player
-      leader = @games[at].leader
+      leader = @games[at].leader else panic("a game that waits has a leader")
       [
         (player, "You follow {leader.name} on map {map_of(leader)}."),
         (leader, "{player.name} is right behind you."),
@@ -869,10 +943,23 @@ fn Model.act_alone(edit self, player: Player, act: Act) -> Told {
   }
 }
 
-fn ModelGame.act_as_leader(edit self, act: Act) -> Told {
-  var told: Told = [(@leader, if act is :hint { "  # # #" } else { "Map {map_of(@leader)}." })]
+fn ModelGame.is_waiting(self) -> Bool { @follower is none and not @is_practice }
+
+// The old ant is told nothing.
+fn to(listener: Player?, start: Str) -> Told {
+  if listener is some(player) { [(player, start)] } else { [] }
+}
+
+fn ModelGame.lead_again(edit self, follower: Player) -> Told {
+  if @is_paused { return [(follower, "! You're in a pause. Type go first.\n")] }
+  self = ModelGame { ..self, steps: 0, planned: 17, is_paused: true }
+  [(follower, "Your leader takes you back")]
+}
+
+fn ModelGame.act_as_leader(edit self, leader: Player, act: Act) -> Told {
+  var told: Told = [(leader, if act is :hint { "  # # #" } else { "Map {@map}." })]
   match act {
-    :walk if @follower is none => return [(@leader, "! Wait for a follower")]
+    :walk if @is_waiting() => return [(leader, "! Wait for a follower")]
     :walk => @planned += 2
     :stop => {
       if @planned > 0 and @follower is some(follower) {
@@ -881,7 +968,7 @@ fn ModelGame.act_as_leader(edit self, act: Act) -> Told {
 
       @planned = 0
     }
-    :home if @is_paused => return [(@leader, "! Your follower has tapped.")]
+    :home if @is_paused => return [(leader, "! Your follower has tapped.")]
     :home => {
       if @follower is some(follower) { told.push((follower, "Your leader takes you back")) }
       @steps = 0
@@ -898,11 +985,12 @@ fn ModelGame.act_as_follower(edit self, follower: Player, act: Act) -> Told {
     :tap if @is_paused => [(follower, "  ")]
     :tap => {
       @is_paused = true
-      [(follower, "You tap"), (@leader, "Tap tap! Your follower asks for a pause, after {@steps} ")]
+      to(follower, "You tap")
+        + to(@leader, "Tap tap! Your follower asks for a pause, after {@steps} ")
     }
     :go if @is_paused => {
       @is_paused = false
-      [(follower, "You're ready"), (@leader, "Your follower is ready")]
+      to(follower, "You're ready") + to(@leader, "Your follower is ready")
     }
     :go => [(follower, "! You haven't asked for a pause.\n")]
     :write => {
@@ -914,6 +1002,7 @@ fn ModelGame.act_as_follower(edit self, follower: Player, act: Act) -> Told {
       [(follower, "Rules (0 of 5):\n")]
     }
     :erase => [(follower, "! There's no rule 1.\n")]
+    :release if @has_seen_food => [(follower, "A new ant sets out")]
     else => [(follower, "! Your leader has to show you the food first.\n")]
   }
 }
@@ -924,9 +1013,11 @@ fn Model.beat(edit self) -> Told {
     if each.is_paused or each.planned == 0 { continue }
     each.steps += 1
     each.planned -= 1
-    told.push((each.follower else panic("nobody walks alone"), "Step {each.steps}: "))
+    if each.leader is none and each.planned == 0 { each.has_seen_food = true }
+    expect not each.is_waiting()
+    told += to(each.follower, "Step {each.steps}: ")
     if each.planned == 0 {
-      told.push((each.leader, "You've come to the end of your path"))
+      told += to(each.leader, "You've come to the end of your path")
     }
   }
 
@@ -987,5 +1078,20 @@ test "each player hears of their own game alone, and only leaders see a map" (
     ]
     var model = Model {}
     for happening in two_pairs_set_off + happenings + [Happening.beat] { model.compare(happening) }
+  })
+}
+
+test "the same holds when some of them are practicing" (happenings: Happenings) {
+  scenarios.run(main, settings: ["--listen", "127.0.0.1:8090", "--pace", "1m"], () => {
+    for player in Player.all { arrive(player.name) }
+    two_practice: List<Happening> = [
+      :act(:ann, :practice_leading),
+      :act(:bob, :practice_following),
+      :act(:cy, :lead),
+      :act(:ann, :walk),
+      :act(:bob, :go),
+    ]
+    var model = Model {}
+    for happening in two_practice + happenings + [Happening.beat] { model.compare(happening) }
   })
 }
