@@ -1,5 +1,5 @@
-// Tries the built server over real sockets: many pairs at once, the longest run and the longest
-// line, and then restarts on the same folder and on another.
+// Tries the built server over real sockets: many pairs at once, the longest run, the longest line
+// and the old ant's hardest route, and then restarts on the same folder and on another.
 import exec
 import net
 import settings
@@ -13,6 +13,8 @@ fn main() {
   with_server(program, port, [], () => {
     _ = tasks.map_index(pair_count, index => play(port, "lead{index}", "follow{index}"))
     play_the_longest_run(port)
+    _ = tasks.map_index(2, index => stump_the_old_ant(port, "teacher{index}"))
+    interrupt_the_old_ant(port)
   })
 
   with_server(program, port, ["--data", "elsewhere"], () => {
@@ -78,4 +80,34 @@ fn play_the_longest_run(port: net.Port) {
   _ = ask(leader, "walk{" n4 s4".repeat(125)}", until: "On your way.")
   _ = hear(follower, "Step 1000: ")
   _ = ask(leader, "walk n", until: "! A run can't be over 1000 steps.")
+}
+
+// Of all the routes that were tried on the 99 maps, this gives the old ant most to think about.
+fn walk_the_hardest_route(leader: net.Conn) -> Text {
+  laps = "e18 n3 w18 s3 ".repeat(22)
+  path = "e11 n4 w11 s10 {laps}e18 n3 w7 e5 n2"
+  ask(leader, "practice lead 26\nwalk {path}", until: "You reach the food in 995 steps.")
+}
+
+const stumped = "The old ant is stumped: no 5 rules keep to your route as far as step 161."
+
+fn stump_the_old_ant(port: net.Port, name: Str) {
+  leader = arrive(port, name)
+  heard = walk_the_hardest_route(leader)
+  since = Clock.monotonic()
+  if not heard.contains(stumped) { _ = hear(leader, stumped) }
+  if Clock.monotonic() - since > 2s { panic("the old ant took too long") }
+}
+
+// The old ant is still thinking when these lines arrive, unless the machine is very busy.
+fn interrupt_the_old_ant(port: net.Port) {
+  leader = arrive(port, "hasty")
+  for line in ["home", "leave\npractice lead 26"] {
+    _ = walk_the_hardest_route(leader)
+    _ = ask(leader, "{line}\nwho", until: " here:")
+    _ = tasks.sleep(2s)
+    if ask(leader, "leave", until: "You left").contains(stumped) {
+      panic("a late answer was given")
+    }
+  }
 }
