@@ -1,4 +1,6 @@
 // The follower's written rules. Nothing here is given a map or a place, only an ant's senses.
+part rulebook_proofs
+
 import ./meadow { Landmark, Senses, Turn }
 
 pub const allowance = 5

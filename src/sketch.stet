@@ -15,8 +15,36 @@ type Facts = [Fact; 3]
 
 // `size` is the fewest rules that make all of the facts true.
 pub type Sketch { facts: [Facts; 6] = [[Fact.open; 3]; 6], pub readonly size: Int = 0 }
+  claim @size
+    == rules_needed(@facts[0])
+      + rules_needed(@facts[1])
+      + rules_needed(@facts[2])
+      + rules_needed(@facts[3])
+      + rules_needed(@facts[4])
+      + rules_needed(@facts[5])
 
-pub fn Sketch.new() -> Sketch { Sketch {} }
+pub spec fn Sketch.fits(self, book: Rulebook) -> Bool {
+  opaque
+  every cue: Cue {
+    every mood: Mood { is_true(@fact(cue, mood), book, cue, mood) }
+  }
+}
+
+pub spec fn is_true(fact: Fact, book: Rulebook, cue: Cue, mood: Mood) -> Bool {
+  ruling = book.ruling(cue, mood)
+  match fact {
+    :open => true
+    :rule(decision) => ruling == decision
+    :no_rule => ruling is none
+    :idle => ruling is none or ruling == carry_on(mood)
+  }
+}
+
+pub fn Sketch.new() -> Sketch {
+  claim result.size == 0 and every book: Rulebook { result.fits(book) }
+
+  Sketch {}
+}
 
 fn row(cue: Cue) -> Int {
   if cue is :underfoot(landmark) { Int(landmark) } else { 5 }
@@ -25,10 +53,16 @@ fn row(cue: Cue) -> Int {
 pub fn Sketch.fact(self, cue: Cue, mood: Mood) -> Fact { @facts[row(cue)][Int(mood)] }
 
 pub fn Sketch.with_fact(self, cue: Cue, mood: Mood, fact: Fact) -> Sketch {
-  var next = copy self
-  next.facts[row(cue)][Int(mood)] = fact
-  next.size += rules_needed(next.facts[row(cue)]) - rules_needed(@facts[row(cue)])
-  next
+  claim every other_cue: Cue {
+    every other_mood: Mood {
+      result.fact(other_cue, other_mood)
+        == if other_cue == cue and other_mood == mood { fact } else { @fact(other_cue, other_mood) }
+    }
+  }
+
+  var facts = @facts
+  facts[row(cue)][Int(mood)] = fact
+  Sketch { facts, size: @size + rules_needed(facts[row(cue)]) - rules_needed(@facts[row(cue)]) }
 }
 
 // ## Following a sketch
@@ -56,7 +90,49 @@ pub fn Sketch.decide(self, senses: Senses, mood: Mood) -> Outlook {
   }
 }
 
+pub proof fn decides_as_its_books_do(sketch: Sketch, book: Rulebook, senses: Senses, mood: Mood) {
+  require sketch.fits(book)
+
+  claim match sketch.decide(senses, mood) {
+    :decided(decision) => book.decide(senses, mood) == decision
+    :depends_on(cue) => if book.ruling(cue, mood) is some(decision) {
+      book.decide(senses, mood) == decision
+    }
+  }
+
+  rulebook.rulings_decide(book, senses, mood)
+  prove is_true(sketch.fact(:rock_ahead, mood), book, :rock_ahead, mood)
+  if senses.underfoot is some(landmark) {
+    prove is_true(sketch.fact(:underfoot(landmark), mood), book, :underfoot(landmark), mood)
+  }
+}
+
 // ## Counting the rules
+
+pub proof fn no_book_is_smaller(sketch: Sketch, book: Rulebook) {
+  require sketch.fits(book)
+
+  claim sketch.size <= book.rules.size
+
+  rulebook.each_rule_has_one_cue(book)
+  no_cue_takes_fewer(sketch, book, :underfoot(:acorn))
+  no_cue_takes_fewer(sketch, book, :underfoot(:clover))
+  no_cue_takes_fewer(sketch, book, :underfoot(:moss))
+  no_cue_takes_fewer(sketch, book, :underfoot(:petal))
+  no_cue_takes_fewer(sketch, book, :underfoot(:twig))
+  no_cue_takes_fewer(sketch, book, :rock_ahead)
+}
+
+proof fn no_cue_takes_fewer(sketch: Sketch, book: Rulebook, cue: Cue) {
+  require sketch.fits(book)
+
+  claim rules_needed(sketch.facts[row(cue)]) <= book.size_for(cue)
+
+  rulebook.each_trigger_takes_a_rule(book, cue)
+  prove is_true(sketch.fact(cue, :calm), book, cue, :calm)
+  prove is_true(sketch.fact(cue, :keen), book, cue, :keen)
+  prove is_true(sketch.fact(cue, :wary), book, cue, :wary)
+}
 
 // A rule for each mood that needs one will always do. A rule with no `if` may stand for several,
 // unless some mood has to have no rule.
