@@ -3,6 +3,7 @@
 // The search walks an ant along the route by a sketch of its rules. Where the sketch doesn't say
 // what the ant does, it tries each thing that a rule could say. It gives up on an ant that strays,
 // is lost, needs too many rules or can no longer beat the best so far.
+import ./keeping
 import ./lone_ant { Ant }
 import ./meadow { Meadow, Place, Pose, Turn, turned }
 import ./rulebook { Cue, Decision, Mood, Rulebook }
@@ -20,26 +21,12 @@ pub fn think(field: Meadow, route: [Place]) -> Answer {
   // The real lone ant has to do what the search's did.
   best = search.best
   book = best.sketch.rulebook()
-  if book.rules.size != best.sketch.size or kept_by(field, route, book, best.steps) != best.kept {
+  if book.rules.size != best.sketch.size
+      or not keeping.keeps_to(field, route, book, best.steps, best.kept) {
     panic("a sketch's rulebook acts as the sketch says")
   }
 
   if best.kept == route.size { :rules(book) } else { :stumped(best.kept + 1) }
-}
-
-// How many steps of the route a lone ant has kept to after `steps` of its own, which include its
-// bumps. Returns none if it has strayed, or if its trip was over before then.
-fn kept_by(field: Meadow, route: [Place], book: Rulebook, steps: Size) -> Int? {
-  trip = lone_ant.walk(field, book)
-  if steps > trip.steps() { return none }
-  var kept = 0
-  for number in 1..steps + 1 {
-    if trip.is_wasted(number) { continue }
-    if route.get(kept) != trip.trail[number].pose.place { return none }
-    kept += 1
-  }
-
-  kept
 }
 
 // ## The search

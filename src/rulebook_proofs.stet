@@ -61,3 +61,60 @@ pub proof fn each_trigger_takes_a_rule(book: Rulebook, cue: Cue) {
       + book.rules.count(rule => rule.trigger == Trigger { cue, mood: :keen })
       + book.rules.count(rule => rule.trigger == Trigger { cue, mood: :wary })
 }
+
+// ## Swapping the names of keen and wary
+
+pub table Mood.swapped(self) -> Mood {
+  :calm => :calm
+  :keen => :wary
+  :wary => :keen
+}
+
+spec fn Trigger.swapped(self) -> Trigger {
+  Trigger { cue: @cue, mood: if @mood is some(mood) { mood.swapped() } else { none } }
+}
+
+spec fn Rule.swapped(self) -> Rule {
+  new_mood: Mood? = if @new_mood is some(mood) { mood.swapped() } else { none }
+  Rule { trigger: @trigger.swapped(), turn: @turn, new_mood }
+}
+
+pub spec fn Rulebook.swapped(self) -> Rulebook {
+  opaque
+
+  claim result.rules.size == @rules.size
+  claim every i in 0..@rules.size { result.rules[i] == @rules[i].swapped() }
+
+  Rulebook { rules: @rules.map(rule => rule.swapped()) }
+}
+
+proof fn swapping_keeps_each_rule(book: Rulebook, trigger: Trigger) {
+  claim book.swapped().rule_with(trigger.swapped())
+    == if book.rule_with(trigger) is some(rule) { some(rule.swapped()) } else { none }
+}
+
+pub proof fn swapping_keeps_each_decision(book: Rulebook, senses: Senses, mood: Mood) {
+  spec decision = book.decide(senses, mood)
+
+  claim book.swapped().decide(senses, mood.swapped())
+    == Decision { turn: decision.turn, mood: decision.mood.swapped() }
+
+  rulings_decide(book, senses, mood)
+  rulings_decide(book.swapped(), senses, mood.swapped())
+  swapping_keeps_each_ruling(book, :rock_ahead, mood)
+  if senses.underfoot is some(landmark) {
+    swapping_keeps_each_ruling(book, :underfoot(landmark), mood)
+  }
+}
+
+proof fn swapping_keeps_each_ruling(book: Rulebook, cue: Cue, mood: Mood) {
+  claim book.swapped().ruling(cue, mood.swapped())
+    == if book.ruling(cue, mood) is some(decision) {
+      some(Decision { turn: decision.turn, mood: decision.mood.swapped() })
+    } else {
+      none
+    }
+
+  swapping_keeps_each_rule(book, Trigger { cue, mood })
+  swapping_keeps_each_rule(book, Trigger { cue })
+}

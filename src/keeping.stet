@@ -1,0 +1,113 @@
+// What it means for a lone ant to keep to a route.
+import ./lone_ant { Ant, ant_after }
+import ./meadow { Meadow, Place }
+import ./rulebook { Mood, Rulebook }
+
+// How many steps of the route a lone ant has kept to after `steps` of its own, which include its
+// bumps. It's none if the ant has strayed, or if its trip was over before then.
+pub spec fn kept_after(field: Meadow, route: [Place], book: Rulebook, steps: Int) -> Int? {
+  claim if result is some(kept) { 0 <= kept <= min(steps, route.size) }
+
+  if steps <= 0 {
+    return if steps == 0 { 0 } else { none }
+  }
+
+  kept = try kept_after(field, route, book, steps - 1)
+  if kept == route.size or is_lost_at(field, book, steps - 1) { return none }
+  place = ant_after(field, book, steps).pose.place
+  if place == ant_after(field, book, steps - 1).pose.place { return kept }
+  if place == route[kept] { kept + 1 } else { none }
+}
+
+pub spec fn is_lost_at(field: Meadow, book: Rulebook, steps: Int) -> Bool {
+  any earlier in 0..steps {
+    ant_after(field, book, earlier) == ant_after(field, book, steps)
+  }
+}
+
+// Sends out a real lone ant, to see whether it has kept to that many steps of the route by then.
+pub fn keeps_to(field: Meadow, route: [Place], book: Rulebook, steps: Size, count: Size) -> Bool {
+  claim if result { kept_after(field, route, book, steps) == count }
+
+  trip = lone_ant.walk(field, book)
+  if steps > trip.steps() { return false }
+  var kept = 0
+  for done in 0..steps {
+    invariant kept_after(field, route, book, done) == kept
+
+    prove not is_lost_at(field, book, done)
+    if kept == route.size { return false }
+    if trip.is_wasted(done + 1) { continue }
+    if trip.trail[done + 1].pose.place != route[kept] { return false }
+    kept += 1
+  }
+
+  kept == count
+}
+
+// An ant that has kept to the route so far had kept to it at each earlier step, with no more bumps.
+pub proof fn it_kept_before(field: Meadow, route: [Place], book: Rulebook, early: Int, late: Int) {
+  require 0 <= early <= late
+
+  claim if kept_after(field, route, book, late) is some(later) {
+    kept_after(field, route, book, early) is some(kept)
+      and kept <= later
+      and early - kept <= late - later
+      and (early == late or kept < route.size)
+  }
+
+  if early < late { it_kept_before(field, route, book, early, late - 1) }
+}
+
+// ## Keen and wary can swap names
+
+// The first mood other than calm that the ant has had, if it has had one.
+pub spec fn first_mood(field: Meadow, book: Rulebook, steps: Int) -> Mood {
+  if steps <= 0 { return :calm }
+  first = first_mood(field, book, steps - 1)
+  if first is :calm { ant_after(field, book, steps).mood } else { first }
+}
+
+pub proof fn a_first_mood_stays(field: Meadow, book: Rulebook, early: Int, late: Int) {
+  claim if early <= late and first_mood(field, book, early) is :wary {
+    first_mood(field, book, late) is :wary
+  }
+
+  if early < late and late > 0 { a_first_mood_stays(field, book, early, late - 1) }
+}
+
+proof fn swapping_keeps_the_trail(field: Meadow, book: Rulebook, steps: Int) {
+  spec ant = ant_after(field, book, steps)
+
+  claim ant_after(field, book.swapped(), steps) == Ant { pose: ant.pose, mood: ant.mood.swapped() }
+
+  if steps > 0 {
+    swapping_keeps_the_trail(field, book, steps - 1)
+    before = ant_after(field, book, steps - 1)
+    rulebook.swapping_keeps_each_decision(book, field.sense(before.pose), before.mood)
+  }
+}
+
+proof fn swapping_keeps_the_loop(field: Meadow, book: Rulebook, steps: Int) {
+  claim is_lost_at(field, book.swapped(), steps) == is_lost_at(field, book, steps)
+
+  swapping_keeps_the_trail(field, book, steps)
+  prove every earlier in 0..steps {
+    (ant_after(field, book.swapped(), earlier) == ant_after(field, book.swapped(), steps))
+      == (ant_after(field, book, earlier) == ant_after(field, book, steps))
+  } by {
+    swapping_keeps_the_trail(field, book, earlier)
+  }
+}
+
+pub proof fn swapping_keeps_the_route(field: Meadow, route: [Place], book: Rulebook, steps: Int) {
+  claim kept_after(field, route, book.swapped(), steps) == kept_after(field, route, book, steps)
+  claim first_mood(field, book.swapped(), steps) == first_mood(field, book, steps).swapped()
+
+  if steps > 0 {
+    swapping_keeps_the_route(field, route, book, steps - 1)
+    swapping_keeps_the_loop(field, book, steps - 1)
+    swapping_keeps_the_trail(field, book, steps - 1)
+    swapping_keeps_the_trail(field, book, steps)
+  }
+}
