@@ -3,8 +3,10 @@
 // The search walks an ant along the route by a sketch of its rules. Where the sketch doesn't say
 // what the ant does, it tries each thing that a rule could say. It gives up on an ant that strays,
 // is lost, needs too many rules or can no longer beat the best so far.
-import ./keeping
-import ./lone_ant { Ant }
+part old_ant_proofs
+
+import ./keeping { first_mood, kept_after }
+import ./lone_ant { Ant, ant_after, ant_number }
 import ./meadow { Meadow, Place, Pose, Turn, turned }
 import ./rulebook { Cue, Decision, Mood, Rulebook }
 import ./sketch { Fact, Sketch }
@@ -12,8 +14,37 @@ import ./sketch { Fact, Sketch }
 // `stumped` holds the first step of the route that no rules keep to, counting from 1.
 pub type Answer = rules(Rulebook) | stumped(Int)
 
+pub spec fn is_right(field: Meadow, route: [Place], answer: Answer) -> Bool {
+  match answer {
+    // These rules keep to the whole route. No others do in fewer steps, or in as few with fewer
+    // rules.
+    :rules(book) => any steps: Int {
+      kept_after(field, route, book, steps) == route.size and every rival: Rulebook {
+        every count: Int {
+          if kept_after(field, route, rival, count) == route.size {
+            steps < count or (steps == count and book.rules.size <= rival.rules.size)
+          }
+        }
+      }
+    }
+
+    // Some rules keep to the steps before this one, and none keep to this one too.
+    :stumped(step) => step <= route.size
+      and (any book: Rulebook {
+        any steps: Int { kept_after(field, route, book, steps) == step - 1 }
+      })
+      and every rival: Rulebook {
+        every count: Int {
+          if kept_after(field, route, rival, count) is some(kept) { kept < step }
+        }
+      }
+  }
+}
+
 // The route is where each of the pair's steps landed, from the nest to the food.
 pub fn think(field: Meadow, route: [Place]) -> Answer {
+  claim is_right(field, route, result)
+
   start = Attempt { sketch: Sketch(), ant: lone_ant.hatch(field) }
   var search = Search { best: start }
   search.explore(field, route, start)
@@ -24,6 +55,12 @@ pub fn think(field: Meadow, route: [Place]) -> Answer {
   if book.rules.size != best.sketch.size
       or not keeping.keeps_to(field, route, book, best.steps, best.kept) {
     panic("a sketch's rulebook acts as the sketch says")
+  }
+
+  prove every rival: Rulebook {
+    every count: Int { is_no_better(field, route, rival, count, best) }
+  } by {
+    keen_first_is_enough(field, route, rival, count, best)
   }
 
   if best.kept == route.size { :rules(book) } else { :stumped(best.kept + 1) }
@@ -39,6 +76,7 @@ data Attempt {
   steps: Size = 0,
   kept: Size = 0,
   has_been_keen: Bool = false,
+  past: ProofOnly<List<Int>> = proof_only([]),  // The ant's number before each of its steps.
 }
 
 type Search {
@@ -51,15 +89,33 @@ type Search {
 }
 
 fn Search.explore(edit self, field: Meadow, route: [Place], start: Attempt) {
+  proved require is_sound(field, route, start) and @is_at(route, start)
+  claim @is_at(route, start) and is_as_good(@best, old @best, route.size)
+  claim is_covered(field, route, start.sketch, @best)
+
   var attempt = start
   while could_beat(attempt, @best, route.size) {
+    invariant attempt.sketch == start.sketch and start.past.is_prefix_of(attempt.past)
+    invariant is_sound(field, route, attempt) and @is_at(route, attempt)
+    invariant is_as_good(@best, old @best, route.size)
+
     if attempt.kept > @best.kept or attempt.kept == route.size { @best = attempt }
-    if attempt.kept == route.size or not @visit(attempt.ant, attempt.steps) { return }
+    if attempt.kept == route.size or not @visit(attempt) {
+      proof a_finished_attempt_is_covered(field, route, attempt, @best)
+      return
+    }
+
     match attempt.sketch.decide(field.sense(attempt.ant.pose), attempt.ant.mood) {
       :depends_on(cue) => return @settle(field, route, attempt, cue)
-      :decided(decision) => if not attempt.step(field, route, decision) { return }
+      :decided(decision) => {
+        proof a_step_is_sound(field, route, attempt, decision, @best)
+        if attempt.would_stray(field, route, decision.turn) { return }
+        attempt = attempt.after_step(field, decision)
+      }
     }
   }
+
+  proof a_hopeless_attempt_is_covered(field, route, attempt, @best)
 }
 
 // Until some ant has reached the food, any might get further. After that, one needs fewer bumps, or
@@ -71,8 +127,13 @@ fn could_beat(attempt: Attempt, best: Attempt, route_size: Size) -> Bool {
 }
 
 // Records the ant on the trail. Returns false if it was there already, and so is lost.
-fn Search.visit(edit self, ant: Ant, steps: Size) -> Bool {
-  number = lone_ant.ant_number(ant)
+fn Search.visit(edit self, attempt: Attempt) -> Bool {
+  proved require attempt.past.size == attempt.steps and @holds(attempt.past)
+  claim result == not attempt.past.has(ant_number(attempt.ant))
+  claim @holds(attempt.past) and @best == old @best
+  claim if result { @holds(attempt.past + [ant_number(attempt.ant)]) }
+
+  (number, steps) = (ant_number(attempt.ant), attempt.steps)
   seen = @last_seen[number]
   if seen < steps and @trail[seen] == number { return false }
   @trail[steps] = number
@@ -80,16 +141,18 @@ fn Search.visit(edit self, ant: Ant, steps: Size) -> Bool {
   true
 }
 
-// Returns false if the ant strays.
-fn Attempt.step(edit self, field: Meadow, route: [Place], decision: Decision) -> Bool {
-  @ant.pose.heading = turned(@ant.pose.heading, decision.turn)
-  @ant.mood = decision.mood
-  @has_been_keen = @has_been_keen or decision.mood is :keen
-  @steps += 1
-  place = field.ahead(@ant.pose) else return true
-  @ant.pose.place = place
-  @kept += 1
-  place == route[@kept - 1]
+// The step mustn't stray.
+fn Attempt.after_step(self, field: Meadow, decision: Decision) -> Attempt {
+  facing = Pose { ..@ant.pose, heading: turned(@ant.pose.heading, decision.turn) }
+  ahead = field.ahead(facing)
+  Attempt {
+    sketch: @sketch,
+    ant: Ant { pose: Pose { ..facing, place: ahead else facing.place }, mood: decision.mood },
+    steps: @steps + 1,
+    kept: @kept + Int(ahead is not none),
+    has_been_keen: @has_been_keen or decision.mood is :keen,
+    past: proof_only(@past + [ant_number(@ant)]),
+  }
 }
 
 fn Attempt.would_stray(self, field: Meadow, route: [Place], turn: Turn) -> Bool {
@@ -99,22 +162,50 @@ fn Attempt.would_stray(self, field: Meadow, route: [Place], turn: Turn) -> Bool 
 
 // Tries each thing that the rules for this cue could say in the ant's mood.
 fn Search.settle(edit self, field: Meadow, route: [Place], attempt: Attempt, cue: Cue) {
+  proved require is_sound(field, route, attempt) and @is_at(route, attempt)
+  proved require is_under_way(route, attempt, @best)
+  proved require attempt.sketch.decide(field.sense(attempt.ant.pose), attempt.ant.mood)
+    == :depends_on(cue)
+  claim @is_at(route, attempt) and is_as_good(@best, old @best, route.size)
+  claim is_covered(field, route, attempt.sketch, @best)
+
   unchanged = sketch.carry_on(attempt.ant.mood)
   if attempt.sketch.fact(cue, attempt.ant.mood) is :idle {
     @suppose(field, route, attempt, cue, :no_rule)
-    return @suppose(field, route, attempt, cue, :rule(unchanged))
+    @suppose(field, route, attempt, cue, :rule(unchanged))
+    proof idle_has_two_cases(field, route, attempt, cue, @best)
+    return
   }
 
   @suppose(field, route, attempt, cue, :idle)
-  for turn in Turn.all {
+  for turn_index, turn in Turn.all {
+    invariant is_as_good(@best, old @best, route.size) and @is_at(route, attempt)
+    invariant is_tried(field, route, attempt, cue, :idle, @best)
+    invariant every done: Decision {
+      if Int(done.turn) < turn_index and is_worth_trying(field, route, attempt, done) {
+        is_tried(field, route, attempt, cue, :rule(done), @best)
+      }
+    }
+
     if attempt.would_stray(field, route, turn) { continue }
-    for mood in Mood.all {
+    for mood_index, mood in Mood.all {
+      invariant is_as_good(@best, old @best, route.size) and @is_at(route, attempt)
+      invariant is_tried(field, route, attempt, cue, :idle, @best)
+      invariant every done: Decision {
+        if (Int(done.turn) < turn_index or (done.turn == turn and Int(done.mood) < mood_index))
+            and is_worth_trying(field, route, attempt, done) {
+          is_tried(field, route, attempt, cue, :rule(done), @best)
+        }
+      }
+
       // Keen and wary can swap names, so it's enough to try the rules that use keen first.
       if mood is :wary and not attempt.has_been_keen { continue }
       decision = Decision { turn, mood }
       if decision != unchanged { @suppose(field, route, attempt, cue, :rule(decision)) }
     }
   }
+
+  proof nothing_else_needs_trying(field, route, attempt, cue, @best)
 }
 
 fn Search.suppose(
@@ -125,6 +216,13 @@ fn Search.suppose(
   cue: Cue,
   fact: Fact,
 ) {
+  proved require is_sound(field, route, attempt) and @is_at(route, attempt)
+  proved require is_refinement(attempt, cue, fact)
+  claim @is_at(route, attempt) and is_as_good(@best, old @best, route.size)
+  claim is_tried(field, route, attempt, cue, fact, @best)
+
   next = attempt.sketch.with_fact(cue, attempt.ant.mood, fact)
+  proof a_supposition_is_sound(field, route, attempt, cue, fact)
   if next.size <= rulebook.allowance { @explore(field, route, Attempt { ..attempt, sketch: next }) }
+  proof a_supposition_is_tried(field, route, attempt, cue, fact, @best)
 }

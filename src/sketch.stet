@@ -65,6 +65,24 @@ pub fn Sketch.with_fact(self, cue: Cue, mood: Mood, fact: Fact) -> Sketch {
   Sketch { facts, size: @size + rules_needed(facts[row(cue)]) - rules_needed(@facts[row(cue)]) }
 }
 
+pub proof fn a_fact_narrows_a_sketch(
+  sketch: Sketch,
+  book: Rulebook,
+  cue: Cue,
+  mood: Mood,
+  fact: Fact,
+) {
+  spec narrowed = sketch.with_fact(cue, mood, fact)
+  spec was_true = is_true(sketch.fact(cue, mood), book, cue, mood)
+
+  claim if sketch.fits(book) { was_true }
+  claim if was_true {
+    narrowed.fits(book) == (sketch.fits(book) and is_true(fact, book, cue, mood))
+  }
+
+  claim if narrowed.fits(book) { is_true(fact, book, cue, mood) }
+}
+
 // ## Following a sketch
 
 pub fn carry_on(mood: Mood) -> Decision { Decision { turn: :straight, mood } }
