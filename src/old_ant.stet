@@ -43,6 +43,7 @@ pub spec fn is_right(field: Meadow, route: [Place], answer: Answer) -> Bool {
 
 // The route is where each of the pair's steps landed, from the nest to the food.
 pub fn think(field: Meadow, route: [Place]) -> Answer {
+  claim terminates
   claim is_right(field, route, result)
 
   start = Attempt { sketch: Sketch(), ant: lone_ant.hatch(field) }
@@ -92,12 +93,15 @@ fn Search.explore(edit self, field: Meadow, route: [Place], start: Attempt) {
   proved require is_sound(field, route, start) and @is_at(route, start)
   claim @is_at(route, start) and is_as_good(@best, old @best, route.size)
   claim is_covered(field, route, start.sketch, @best)
+  claim terminates
+  decreases (start.sketch.leeway(), 2)
 
   var attempt = start
   while could_beat(attempt, @best, route.size) {
     invariant attempt.sketch == start.sketch and start.past.is_prefix_of(attempt.past)
     invariant is_sound(field, route, attempt) and @is_at(route, attempt)
     invariant is_as_good(@best, old @best, route.size)
+    decreases lone_ant.ant_count - attempt.steps
 
     if attempt.kept > @best.kept or attempt.kept == route.size { @best = attempt }
     if attempt.kept == route.size or not @visit(attempt) {
@@ -106,6 +110,7 @@ fn Search.explore(edit self, field: Meadow, route: [Place], start: Attempt) {
     }
 
     match attempt.sketch.decide(field.sense(attempt.ant.pose), attempt.ant.mood) {
+      // allow(deep-input): each level narrows one of 18 facts, and none is narrowed more than twice
       :depends_on(cue) => return @settle(field, route, attempt, cue)
       :decided(decision) => {
         proof a_step_is_sound(field, route, attempt, decision, @best)
@@ -168,6 +173,7 @@ fn Search.settle(edit self, field: Meadow, route: [Place], attempt: Attempt, cue
     == :depends_on(cue)
   claim @is_at(route, attempt) and is_as_good(@best, old @best, route.size)
   claim is_covered(field, route, attempt.sketch, @best)
+  decreases (attempt.sketch.leeway(), 1)
 
   unchanged = sketch.carry_on(attempt.ant.mood)
   if attempt.sketch.fact(cue, attempt.ant.mood) is :idle {
@@ -220,6 +226,7 @@ fn Search.suppose(
   proved require is_refinement(attempt, cue, fact)
   claim @is_at(route, attempt) and is_as_good(@best, old @best, route.size)
   claim is_tried(field, route, attempt, cue, fact, @best)
+  decreases (attempt.sketch.leeway(), 0)
 
   next = attempt.sketch.with_fact(cue, attempt.ant.mood, fact)
   proof a_supposition_is_sound(field, route, attempt, cue, fact)

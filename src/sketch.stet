@@ -40,6 +40,30 @@ pub spec fn is_true(fact: Fact, book: Rulebook, cue: Cue, mood: Mood) -> Bool {
   }
 }
 
+// How many more times its facts could be narrowed, which is what ends a search.
+pub spec fn Sketch.leeway(self) -> Int {
+  opaque
+
+  claim 0 <= result <= 36
+
+  leeway_of(@facts[0])
+    + leeway_of(@facts[1])
+    + leeway_of(@facts[2])
+    + leeway_of(@facts[3])
+    + leeway_of(@facts[4])
+    + leeway_of(@facts[5])
+}
+
+spec fn leeway_of(facts: Facts) -> Int { facts[0].leeway() + facts[1].leeway() + facts[2].leeway() }
+
+pub spec fn Fact.leeway(self) -> Int {
+  match self {
+    :open => 2
+    :idle => 1
+    :rule(_) | :no_rule => 0
+  }
+}
+
 pub fn Sketch.new() -> Sketch {
   claim result.size == 0 and every book: Rulebook { result.fits(book) }
 
@@ -59,6 +83,8 @@ pub fn Sketch.with_fact(self, cue: Cue, mood: Mood, fact: Fact) -> Sketch {
         == if other_cue == cue and other_mood == mood { fact } else { @fact(other_cue, other_mood) }
     }
   }
+
+  claim result.leeway() == @leeway() + fact.leeway() - @fact(cue, mood).leeway()
 
   var facts = @facts
   facts[row(cue)][Int(mood)] = fact
