@@ -33,6 +33,11 @@ pub type Game {
   claim every method except [play_follower] { @book == old @book }
   claim every method { identical(@puzzle, old @puzzle) }
 
+  // The old ant owes an answer only to a leader who is still at the food.
+  claim if @is_answer_due {
+    @practice == :leader and @lesson == @run.walked and @run.has_arrived(@puzzle.field)
+  }
+
   // Practice stays practice.
   claim every method { @practice == old @practice }
 
@@ -207,6 +212,7 @@ pub fn Game.play_follower(edit self, move: FollowerMove) -> News {
     move is :release and feat.map == @puzzle.number and is_score_of(self, feat.score)
   }
 
+  claim if succeeds and @practice is not none { result.feat is none }
   claim if succeeds and move is :release and result.feat is none and @practice is none {
     every count: Int { not is_at_food(self, count) }
   }
@@ -341,6 +347,11 @@ pub fn Game.advance(edit self) -> News {
     @lesson == @run.walked
   } else {
     @lesson == old @lesson
+  }
+
+  // The old ant is asked about each lesson that it's given.
+  claim if @practice == :leader and old @run.is_moving() and @run.pose.place == @puzzle.field.food {
+    @is_answer_due
   }
 
   // A pair that's free to move takes the next step of its plan.

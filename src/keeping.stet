@@ -59,6 +59,37 @@ pub proof fn it_kept_before(field: Meadow, route: [Place], book: Rulebook, early
   if early < late { it_kept_before(field, route, book, early, late - 1) }
 }
 
+// ## The same, by the squares that an ant treads
+
+// The squares that the ant has moved to, in order.
+pub spec fn trodden(field: Meadow, book: Rulebook, steps: Int) -> [Place] {
+  claim ant_after(field, book, steps).pose.place == (result.last() else field.nest)
+
+  if steps <= 0 { return [] }
+  before = trodden(field, book, steps - 1)
+  place = ant_after(field, book, steps).pose.place
+  if place == ant_after(field, book, steps - 1).pose.place { before } else { before + [place] }
+}
+
+pub proof fn what_is_kept_is_trodden(field: Meadow, route: [Place], book: Rulebook, steps: Int) {
+  claim if kept_after(field, route, book, steps) is some(kept) {
+    trodden(field, book, steps) == route[..kept]
+  }
+
+  if steps > 0 { what_is_kept_is_trodden(field, route, book, steps - 1) }
+}
+
+pub proof fn what_is_trodden_is_kept(field: Meadow, route: [Place], book: Rulebook, steps: Int) {
+  require route.last() == field.food, steps >= 0, trodden(field, book, steps).is_prefix_of(route)
+  require every i in 0..steps {
+    ant_after(field, book, i).pose.place != field.food and not is_lost_at(field, book, i)
+  }
+
+  claim kept_after(field, route, book, steps) == trodden(field, book, steps).size
+
+  if steps > 0 { what_is_trodden_is_kept(field, route, book, steps - 1) }
+}
+
 // ## Keen and wary can swap names
 
 // The first mood other than calm that the ant has had, if it has had one.

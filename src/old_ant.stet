@@ -6,10 +6,11 @@
 part old_ant_proofs
 
 import ./keeping { first_mood, kept_after }
-import ./lone_ant { Ant, ant_after, ant_number }
+import ./lone_ant { Ant, Trip, ant_after, ant_number }
 import ./meadow { Meadow, Place, Pose, Turn, turned }
 import ./rulebook { Cue, Decision, Mood, Rulebook }
 import ./sketch { Fact, Sketch }
+import ./tandem
 
 // `stumped` holds the first step of the route that no rules keep to, counting from 1.
 pub type Answer = rules(Rulebook) | stumped(Int)
@@ -65,6 +66,40 @@ pub fn think(field: Meadow, route: [Place]) -> Answer {
   }
 
   if best.kept == route.size { :rules(book) } else { :stumped(best.kept + 1) }
+}
+
+// Whether an ant that's released by these rules ends at the food, by just the route's squares.
+spec fn follows(field: Meadow, route: [Place], book: Rulebook, trip: Trip) -> Bool {
+  trip.ending is :fed and keeping.trodden(field, book, trip.steps()) == route
+}
+
+// The old ant never calls a route unteachable that some rules follow, and never writes rules that
+// don't follow it.
+pub proof fn a_leader_is_never_misled(
+  field: Meadow,
+  route: [Place],
+  answer: Answer,
+  book: Rulebook,
+) {
+  require tandem.is_route(field, route), route.last() == field.food, is_right(field, route, answer)
+
+  claim if answer is :stumped(_) { not follows(field, route, book, lone_ant.walk(field, book)) }
+  claim if answer == :rules(book) { follows(field, route, book, lone_ant.walk(field, book)) }
+
+  trip = lone_ant.walk(field, book)
+  if follows(field, route, book, trip) {
+    prove every i in 0..trip.steps() { not keeping.is_lost_at(field, book, i) }
+    keeping.what_is_trodden_is_kept(field, route, book, trip.steps())
+  }
+
+  prove every steps: Int {
+    if kept_after(field, route, book, steps) == route.size { follows(field, route, book, trip) }
+  } by {
+    keeping.what_is_kept_is_trodden(field, route, book, steps)
+    prove trip.ending is :fed and trip.steps() <= steps
+    keeping.it_kept_before(field, route, book, trip.steps(), steps)
+    keeping.what_is_kept_is_trodden(field, route, book, trip.steps())
+  }
 }
 
 // ## The search

@@ -55,8 +55,11 @@ fn old_ants_run(puzzle: Puzzle) -> Tandem {
 pub data Question { field: Meadow, route: List<Place> }
 
 pub type Thought { question: Question, answer: old_ant.Answer }
+  claim old_ant.is_right(@question.field, @question.route, @answer)
 
 pub fn Question.ponder(self) -> Thought {
+  claim result.question == self
+
   Thought { question: self, answer: old_ant.think(@field, @route) }
 }
 
@@ -72,14 +75,25 @@ pub fn Game.hear_old_ant(edit self, thought: Thought) -> News fails nothing {
   claim if result.leader != "" { @question() is none }
   claim result.follower == "" and result.feat is none and @run == old @run
 
+  // Otherwise the leader is given it, and it's right for their own map and route.
+  claim if (old self).question() == thought.question {
+    old_ant.is_right(@puzzle.field, @run.walked, thought.answer)
+      and result.leader == (old self).answer_in_words(thought.answer)
+  }
+
   if @question() != thought.question { return News {} }
+  leader = @answer_in_words(thought.answer)
   @is_answer_due = false
-  match thought.answer {
+  News { leader }
+}
+
+fn Game.answer_in_words(self, answer: old_ant.Answer) -> Text {
+  match answer {
     :rules(book) => {
       news = Game { ..self, book }.release() catch _ { panic("the pair has reached the food") }
-      News { leader: news.leader }
+      news.leader
     }
-    :stumped(step) => News { leader: @stumped_at(step) }
+    :stumped(step) => @stumped_at(step)
   }
 }
 
