@@ -35,7 +35,6 @@ pub fn keeps_to(field: Meadow, route: [Place], book: Rulebook, steps: Size, coun
   for done in 0..steps {
     invariant kept_after(field, route, book, done) == kept
 
-    prove not is_lost_at(field, book, done)
     if kept == route.size { return false }
     if trip.is_wasted(done + 1) { continue }
     if trip.trail[done + 1].pose.place != route[kept] { return false }
@@ -123,12 +122,6 @@ proof fn swapping_keeps_the_loop(field: Meadow, book: Rulebook, steps: Int) {
   claim is_lost_at(field, book.swapped(), steps) == is_lost_at(field, book, steps)
 
   swapping_keeps_the_trail(field, book, steps)
-  prove every earlier in 0..steps {
-    (ant_after(field, book.swapped(), earlier) == ant_after(field, book.swapped(), steps))
-      == (ant_after(field, book, earlier) == ant_after(field, book, steps))
-  } by {
-    swapping_keeps_the_trail(field, book, earlier)
-  }
 }
 
 pub proof fn swapping_keeps_the_route(field: Meadow, route: [Place], book: Rulebook, steps: Int) {
@@ -139,6 +132,5 @@ pub proof fn swapping_keeps_the_route(field: Meadow, route: [Place], book: Ruleb
     swapping_keeps_the_route(field, route, book, steps - 1)
     swapping_keeps_the_loop(field, book, steps - 1)
     swapping_keeps_the_trail(field, book, steps - 1)
-    swapping_keeps_the_trail(field, book, steps)
   }
 }

@@ -88,14 +88,12 @@ pub proof fn a_leader_is_never_misled(
 
   trip = lone_ant.walk(field, book)
   if follows(field, route, book, trip) {
-    prove every i in 0..trip.steps() { not keeping.is_lost_at(field, book, i) }
     keeping.what_is_trodden_is_kept(field, route, book, trip.steps())
   }
 
   prove every steps: Int {
     if kept_after(field, route, book, steps) == route.size { follows(field, route, book, trip) }
   } by {
-    keeping.what_is_kept_is_trodden(field, route, book, steps)
     prove trip.ending is :fed and trip.steps() <= steps
     keeping.it_kept_before(field, route, book, trip.steps(), steps)
     keeping.what_is_kept_is_trodden(field, route, book, trip.steps())
@@ -135,7 +133,6 @@ fn Search.explore(edit self, field: Meadow, route: [Place], start: Attempt) {
   while could_beat(attempt, @best, route.size) {
     invariant attempt.sketch == start.sketch and start.past.is_prefix_of(attempt.past)
     invariant is_sound(field, route, attempt) and @is_at(route, attempt)
-    invariant is_as_good(@best, old @best, route.size)
     decreases lone_ant.ant_count - attempt.steps
 
     if attempt.kept > @best.kept or attempt.kept == route.size { @best = attempt }
@@ -220,8 +217,6 @@ fn Search.settle(edit self, field: Meadow, route: [Place], attempt: Attempt, cue
 
   @suppose(field, route, attempt, cue, :idle)
   for turn_index, turn in Turn.all {
-    invariant is_as_good(@best, old @best, route.size) and @is_at(route, attempt)
-    invariant is_tried(field, route, attempt, cue, :idle, @best)
     invariant every done: Decision {
       if Int(done.turn) < turn_index and is_worth_trying(field, route, attempt, done) {
         is_tried(field, route, attempt, cue, :rule(done), @best)
@@ -230,8 +225,6 @@ fn Search.settle(edit self, field: Meadow, route: [Place], attempt: Attempt, cue
 
     if attempt.would_stray(field, route, turn) { continue }
     for mood_index, mood in Mood.all {
-      invariant is_as_good(@best, old @best, route.size) and @is_at(route, attempt)
-      invariant is_tried(field, route, attempt, cue, :idle, @best)
       invariant every done: Decision {
         if (Int(done.turn) < turn_index or (done.turn == turn and Int(done.mood) < mood_index))
             and is_worth_trying(field, route, attempt, done) {

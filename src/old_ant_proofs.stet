@@ -149,11 +149,6 @@ proof fn a_finished_attempt_is_covered(
   prove every book: Rulebook {
     if attempt.sketch.fits(book) { is_matched(field, route, book, best) }
   } by {
-    prove is_true_of(field, route, attempt, book)
-    if attempt.past.find(ant_number(attempt.ant)) is some(earlier) {
-      prove ant_after(field, book, earlier) == attempt.ant
-    }
-
     a_dead_end_is_matched(field, route, attempt, book, best)
   }
 }
@@ -172,7 +167,6 @@ proof fn a_hopeless_attempt_is_covered(
   prove every book: Rulebook {
     if attempt.sketch.fits(book) { is_matched(field, route, book, best) }
   } by {
-    prove is_true_of(field, route, attempt, book)
     sketch.no_book_is_smaller(attempt.sketch, book)
     prove every steps: Int { is_no_better(field, route, book, steps, best) } by {
       if steps >= 0 {
@@ -211,7 +205,6 @@ proof fn the_real_ant_steps_alike(
   }
 
   prove not keeping.is_lost_at(field, book, attempt.steps)
-  prove ant_after(field, book, attempt.steps + 1) == attempt.after_step(field, decision).ant
 }
 
 proof fn a_step_is_sound(
@@ -343,7 +336,6 @@ proof fn a_supposition_is_tried(
       is_matched(field, route, book, best)
     }
   } by {
-    sketch.a_fact_narrows_a_sketch(attempt.sketch, book, cue, attempt.ant.mood, fact)
     sketch.no_book_is_smaller(next, book)
   }
 }
@@ -360,12 +352,6 @@ proof fn idle_has_two_cases(
   require is_tried(field, route, attempt, cue, :rule(sketch.carry_on(attempt.ant.mood)), best)
 
   claim is_covered(field, route, attempt.sketch, best)
-
-  prove every book: Rulebook {
-    if attempt.sketch.fits(book) { is_matched(field, route, book, best) }
-  } by {
-    sketch.a_fact_narrows_a_sketch(attempt.sketch, book, cue, attempt.ant.mood, :idle)
-  }
 }
 
 proof fn nothing_else_needs_trying(
@@ -393,9 +379,7 @@ proof fn nothing_else_needs_trying(
   } by {
     if book.ruling(cue, attempt.ant.mood) is some(decision)
         and decision != sketch.carry_on(attempt.ant.mood) {
-      if is_worth_trying(field, route, attempt, decision) {
-        prove is_tried(field, route, attempt, cue, :rule(decision), best)
-      } else {
+      if not is_worth_trying(field, route, attempt, decision) {
         sketch.decides_as_its_books_do(attempt.sketch, book, senses, attempt.ant.mood)
         the_real_ant_steps_alike(field, route, attempt, book, decision)
         a_dead_end_is_matched(field, route, attempt, book, best)

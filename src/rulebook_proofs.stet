@@ -28,8 +28,6 @@ pub proof fn rulings_decide(book: Rulebook, senses: Senses, mood: Mood) {
         } else {
           Decision { turn: :straight, mood }
         }
-
-  if book.rule_for(senses, mood) is some(rule) { prove book.rule_with(rule.trigger) == rule }
 }
 
 // ## Counting rules
@@ -88,11 +86,6 @@ pub spec fn Rulebook.swapped(self) -> Rulebook {
   Rulebook { rules: @rules.map(rule => rule.swapped()) }
 }
 
-proof fn swapping_keeps_each_rule(book: Rulebook, trigger: Trigger) {
-  claim book.swapped().rule_with(trigger.swapped())
-    == if book.rule_with(trigger) is some(rule) { some(rule.swapped()) } else { none }
-}
-
 pub proof fn swapping_keeps_each_decision(book: Rulebook, senses: Senses, mood: Mood) {
   spec decision = book.decide(senses, mood)
 
@@ -100,7 +93,6 @@ pub proof fn swapping_keeps_each_decision(book: Rulebook, senses: Senses, mood: 
     == Decision { turn: decision.turn, mood: decision.mood.swapped() }
 
   rulings_decide(book, senses, mood)
-  rulings_decide(book.swapped(), senses, mood.swapped())
   swapping_keeps_each_ruling(book, :rock_ahead, mood)
   if senses.underfoot is some(landmark) {
     swapping_keeps_each_ruling(book, :underfoot(landmark), mood)
@@ -114,7 +106,4 @@ proof fn swapping_keeps_each_ruling(book: Rulebook, cue: Cue, mood: Mood) {
     } else {
       none
     }
-
-  swapping_keeps_each_rule(book, Trigger { cue, mood })
-  swapping_keeps_each_rule(book, Trigger { cue })
 }

@@ -145,10 +145,6 @@ pub proof fn decides_as_its_books_do(sketch: Sketch, book: Rulebook, senses: Sen
   }
 
   rulebook.rulings_decide(book, senses, mood)
-  prove is_true(sketch.fact(:rock_ahead, mood), book, :rock_ahead, mood)
-  if senses.underfoot is some(landmark) {
-    prove is_true(sketch.fact(:underfoot(landmark), mood), book, :underfoot(landmark), mood)
-  }
 }
 
 // ## Counting the rules
@@ -158,6 +154,7 @@ pub proof fn no_book_is_smaller(sketch: Sketch, book: Rulebook) {
 
   claim sketch.size <= book.rules.size
 
+  // No rule serves two cues, so each cue's rules can be counted apart.
   rulebook.each_rule_has_one_cue(book)
   no_cue_takes_fewer(sketch, book, :underfoot(:acorn))
   no_cue_takes_fewer(sketch, book, :underfoot(:clover))
@@ -173,9 +170,11 @@ proof fn no_cue_takes_fewer(sketch: Sketch, book: Rulebook, cue: Cue) {
   claim rules_needed(sketch.facts[row(cue)]) <= book.size_for(cue)
 
   rulebook.each_trigger_takes_a_rule(book, cue)
+
+  // The rest is a matter of cases, on the three facts and the four rules that could make them true.
   prove is_true(sketch.fact(cue, :calm), book, cue, :calm)
-  prove is_true(sketch.fact(cue, :keen), book, cue, :keen)
-  prove is_true(sketch.fact(cue, :wary), book, cue, :wary)
+    and is_true(sketch.fact(cue, :keen), book, cue, :keen)
+    and is_true(sketch.fact(cue, :wary), book, cue, :wary)
 }
 
 // A rule for each mood that needs one will always do. A rule with no `if` may stand for several,
