@@ -1,6 +1,6 @@
 # Follow My Taps
 
-A game for two, over TCP. One ant leads another to food. The leader sees the whole map and chooses the path. The follower sees only what's near, and can tap for a pause. Then the follower boils the trip down to five rules, and the server walks a new ant by those alone. Pairs compete for the shortest trip on each of 99 maps.
+A game for two, over TCP. One ant leads another to food. The leader sees the whole map and chooses the path. The follower sees only what's near, and can tap for a pause. Then the follower boils the trip down to five rules, and the server walks a new ant by those alone. Pairs compete for the shortest trip on each of 99 maps. Someone who is alone can practice either part with the server.
 
 ## Running it
 
@@ -33,6 +33,15 @@ They turned right at the first rock and left at the second, so the new ant has t
 
 The lone ant finds the food in 13 steps, which beats the par of 17, and `scores 1` shows the pair's place.
 
+## Practicing alone
+
+The server plays the other part, as "the old ant". Practice is never scored.
+
+- `practice follow [MAP]` has it lead you along the hint's route. Type `go` to set off, and `home` to be led again.
+- `practice lead [MAP]` has it follow you. At the food, it writes the best rules that keep to your route, and releases an ant. If no five rules can, it shows you the step that stumps it, and `home` lets you try another route.
+
+The slowest route that's been found takes it 0.2 seconds to think about. It thinks about one route at a time on each core, so on four cores it takes some 30 such routes at once to delay an answer past two seconds.
+
 ## The lone ant's rules
 
 A rule is `turn left`, `turn right`, `turn back` or `go straight`, then `at` a landmark underfoot (acorn, clover, moss, petal or twig) or a `rock` just ahead. `if MOOD` limits it to one mood, and `then MOOD` changes the mood.
@@ -51,23 +60,32 @@ The ant leaves the nest calm and facing east. On each step it obeys one rule at 
 - Once the follower taps, no move of the leader's and no passing of time moves the pair, and only `go` ends the pause.
 - The follower can release an ant exactly when the pair has reached the food at least once in that game.
 
+**The old ant**
+- It's stumped only when no five rules or fewer bring a lone ant along the route to the food, and then no rules keep to the route as far as the step that it names.
+- When it writes rules, no others follow the route in fewer steps, or in as few with fewer rules. Its thinking always ends.
+- That its own rules follow the route to the food, or reach the step before the one that it names, is checked with a real lone ant on every call. It's proved that no answer skips the check.
+- A game asks it about each route by which its leader reaches the food. The game takes one answer, and only if it's about that map and route and the pair is still at the food.
+- Its follower's `home` returns to a pause at the nest, and is refused exactly during a pause. No other follower's `home` is heeded. What's said of the pair above, and of the follower below, holds in practice too.
+
 **What the follower is told**
 - Its view doesn't depend on anything outside the five-by-five square around it.
-- All that a game tells it, refusals included, depends only on that view, its own moves and rules, the names, the map's number, the pair's heading and count of steps, whether they're paused or have seen the food, and the leader's stopping or going home. A release adds only how the trip ended and at which step, the step that a loop repeats, the step at which it left the leader's route, and par. The proof is in src/privacy.stet.
+- All that a game tells it, refusals included, depends only on that view, its own moves and rules, the names, the map's number, whether it's practice, the pair's heading and count of steps, whether they're paused or have seen the food, and the leader's stopping or going home. A release adds only how the trip ended and at which step, the step that a loop repeats, the step at which it left the leader's route, and par. The proof is in src/privacy.stet.
 
 **The boards**
-- A score is the number of steps that the rules take to first reach the food, and a release of rules that get there always earns one.
+- A score is the number of steps that the rules take to first reach the food, and outside practice, a release of rules that get there always earns one.
+- A practice game never earns a score, so it never changes a board.
 - Only such a score can be saved, and only on the board of the map that it was earned on.
 - A board is in order, with one place for each pair, and a place is lost only to a better trip. Entering a trip leaves the other pairs in their order, ties included, and adds nothing else.
 - A saved board changes in no other way, and is never removed. That's also checked at each save.
 
 ## Where the proofs stop
 
-They start from a move that has been parsed and handed to a game, and end with the text that the game returns and the change that's handed to the store. They take the store's library on trust, and don't rule out a panic. The proof of what the follower is told is about one game. It says nothing of timing, or of a player who looks at the same map as a leader, beforehand or from a second connection (see NOTES.md).
+They start from a move that has been parsed and handed to a game, and end with the text that the game returns and the change that's handed to the store. They take the store's library on trust, and don't rule out a panic. The proof of what the follower is told is about one game. It says nothing of timing, or of a player who looks at the same map as a leader, beforehand or from a second connection, which the rules allow.
 
 ## What's checked or only tested
 
 - That a map has a route within five rules is checked each time the map is made, and it's proved that no map skips the check. A test plays all 99 to par through the server, and reads each one's board.
-- Pairing, roles, and that each command reaches the right game and each message the right player are tested against a plain model of five players. So is that nobody but a leader is sent a picture of the whole map.
+- Pairing, roles, practice, and that each command reaches the right game and each message the right player are tested against a plain model of five players. So is that nobody but a leader is sent a picture of the whole map.
 - The step at which a lone ant is said to leave the leader's route is tested against a plain model, on generated rules and routes.
+- That the old ant leads along the hint's route is tested on all 99 maps. That its thinking is begun and its answer delivered is tested through the server, and so is the two-second limit, on the slowest route that's known. That other games keep their pace meanwhile was measured by hand.
 - The rest is only tested: reading commands and rules, the wording and pictures, that the pair steps on each beat, that an earned score is passed on to be saved under the right names, that a map never changes, the limits on connections, and that an announced place survives a crash or a power failure.
