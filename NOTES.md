@@ -1,7 +1,7 @@
 # Notes
 
 ## Open questions
-None.
+- May a replay describe ground that was never near the follower? Its ticket asks for every step, but a stray ant's steps would show the follower far parts of the map, against rules 4 and 12. Those rules are kept, so such a replay is cut short, as "In a replay" says. None of the ticket's cases is affected.
 
 ## What must always hold
 1. The lone ant uses only my written rules and what it can sense.
@@ -16,6 +16,8 @@ None.
 10. The old ant is stumped only when no rules within the allowance can follow my route. When it writes rules, the lone ant keeps to my route by them, all the way to the food.
 11. Practice never changes a board.
 12. Following the old ant, I'm shown only what's near me, and my tap holds it until I say go.
+13. A replay never tells of a step, a rule or a mood that wasn't that ant's.
+14. A replay changes nothing: not my rules, a pause, our place or a board.
 
 ## Other rules that a player would notice
 - Names run on trust. A name belongs to whoever is connected under it, so anyone can add a trip under a free one.
@@ -28,7 +30,7 @@ None.
 - The meadow's edge counts as rock. A lone ant's step into a rock goes nowhere, but counts.
 - The follower can write rules at any time. There's no limit on releases.
 - A rule for the same thing and the same `if` replaces the earlier one.
-- After a release, the leader sees the rules and the ant's trail. The follower learns only how the trip ended, at which step, which step a loop repeats, par, and at which step it left the last route to the food.
+- After a release, the leader sees the rules and the ant's trail. The release tells the follower only how the trip ended, at which step, which step a loop repeats, par, and at which step it left the last route to the food.
 - That last step is numbered as the pair walked it. An ant that bumps into a rock hasn't left the route, unless its trip ends there.
 - `home` keeps the follower's rules, and is refused during a pause, even at the food.
 - Par is the length of the trip that the map was made from, and is usually not the best. `hint` shows its route at no cost, but not its steps into a rock, so the pair may walk it in fewer than par.
@@ -39,6 +41,15 @@ None.
 - A run has at most 1,000 steps, and a list of players shows the first 50.
 - After a burst of 40 lines, a connection's lines are read at 10 a second, even before it has a name.
 - A connection is closed after a line of over 1,024 bytes, after an hour's silence (five minutes before it has a name), or when it falls 64 KB behind in reading or blocks the server's writes for a minute.
+
+### In a replay
+- `replay` retells the trip of the last ant released in this game, all at once and to the follower alone: the rules as `rules` listed them then, a line for each step, and the verdict's line on how the trip ended.
+- A step is worded as if the follower had walked it. A bump takes a number too, as in `Step 13: Turn right, and bump into ROCK.`
+- A step on which a rule was obeyed ends with its number in that listing, as ` [rule 2]`, or ` [rule 2, now keen]` if the mood changed.
+- It names only squares that had been in the follower's five-by-five view before that release, on any route of that game, whether or not they tapped to look. So it always tells the steps along a route that the pair walked, and the first step off it.
+- The steps stop before the first one that lands on or beside any other square, even if the ant comes back later. `At step 9 it goes beyond what you've seen, so the rest isn't told.` takes their place, and the verdict's line still follows.
+- Only the next release changes it. It can be asked for at any time, also by the old ant's follower.
+- Before a game's first release, it's refused with `! Release an ant first.` A leader, or a player in no game, is refused as for `rules`.
 
 ### In practice
 - `practice follow [MAP]` and `practice lead [MAP]` start a game at once, with "the old ant" as the partner. Any other form is refused with the usage, and a bad MAP as it is for `lead`. Both are refused during a game.
