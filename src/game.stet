@@ -363,7 +363,7 @@ pub fn Game.advance(edit self) -> News {
 
   turn = @run.advance() else return News {}
   count = @run.walked.size
-  stride = "Step {count}: {pictures.stride(turn, @glimpse())}"
+  stride = "Step {count}: {pictures.stride(turn, @glimpse().surroundings())}"
   if @run.has_arrived(@puzzle.field) {
     @lesson = @run.walked
     @is_answer_due = @practice == :leader

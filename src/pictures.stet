@@ -1,6 +1,6 @@
 // What each player is shown of the meadow.
 import ./meadow { Ground, Landmark, Meadow, Place, Pose, Turn }
-import ./sight { Glimpse, Spot }
+import ./sight { Glimpse, Spot, Surroundings }
 
 fn symbol(ground: Ground) -> Str {
   match ground {
@@ -49,15 +49,23 @@ pub fn close_up(seen: Glimpse) -> Text {
   "{framed(rows)}\nYou're the ^, facing up, on {spot_name(seen.at(0, 0))}."
 }
 
-// What a follower notices without stopping: the squares under it, ahead of it and beside it.
-pub fn stride(turn: Turn, seen: Glimpse) -> Text {
-  action: Text = if turn is :straight { "Straight on" } else { "Turn {turn.name}" }
-  var words: Text = "{action}, onto {spot_name(seen.at(0, 0))}."
-  nearby = [("ahead", seen.at(1, 0)), ("left", seen.at(0, -1)), ("right", seen.at(0, 1))]
+// What a follower notices without stopping.
+pub fn stride(turn: Turn, seen: Surroundings) -> Text {
+  var words: Text = "{turn_name(turn)}, onto {spot_name(seen.underfoot)}."
+  nearby = [("ahead", seen.ahead), ("left", seen.left), ("right", seen.right)]
     .filter(((_, spot)) => spot is not :ground(:bare))
     .map(((side, spot)) => Text("{side}: {spot_name(spot)}"))
   if not nearby.is_empty() { words.add(" ({nearby.join(", ")})") }
   words
+}
+
+// A lone ant's step into a rock, which goes nowhere.
+pub fn bump(turn: Turn) -> Text {
+  "{turn_name(turn)}, and bump into {spot_name(:ground(:rock))}."
+}
+
+fn turn_name(turn: Turn) -> Text {
+  if turn is :straight { "Straight on" } else { "Turn {turn.name}" }
 }
 
 fn spot_symbol(spot: Spot) -> Str {

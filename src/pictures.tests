@@ -28,9 +28,9 @@ test "a close-up is turned so that ahead is up, and the edge looks like rock" {
 test "a stride names what's underfoot, ahead and to each side" {
   field = meadow_from(["N.m.t", "#c.aF", "p...."])
   middle = sight.glimpse(field, Pose { place: Place { x: 2, y: 1 }, heading: :north })
-  expect stride(:left, middle)
+  expect stride(:left, middle.surroundings())
     == "Turn left, onto bare earth. (ahead: MOSS, left: CLOVER, right: ACORN)"
 
   acorn = sight.glimpse(field, Pose { place: Place { x: 3, y: 1 }, heading: :west })
-  expect stride(:straight, acorn) == "Straight on, onto ACORN."
+  expect stride(:straight, acorn.surroundings()) == "Straight on, onto ACORN."
 }

@@ -100,6 +100,11 @@ pub fn Rulebook.decide(self, senses: Senses, mood: Mood) -> Decision {
   rule.decision(mood)
 }
 
+// The number that the listing gives to the rule that an ant obeys, if it obeys one.
+pub fn Rulebook.number_obeyed(self, senses: Senses, mood: Mood) -> Int? {
+  @rules.find(try @rule_for(senses, mood)).map(index => index + 1)
+}
+
 // ## Writing the rules
 
 // Replaces the rule that has the same trigger, if there is one. Returns false if there's no room.

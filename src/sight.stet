@@ -14,6 +14,13 @@ pub fn Glimpse.at(self, ahead: Offset, right: Offset) -> Spot {
   @rows[reach - ahead][reach + right]
 }
 
+// What an ant notices without stopping: the squares under it, ahead of it and beside it.
+pub data Surroundings { underfoot: Spot, ahead: Spot, left: Spot, right: Spot }
+
+pub fn Glimpse.surroundings(self) -> Surroundings {
+  Surroundings { underfoot: @at(0, 0), ahead: @at(1, 0), left: @at(0, -1), right: @at(0, 1) }
+}
+
 fn spot_at(field: Meadow, place: Place) -> Spot {
   if place == field.food { return :food }
   if place == field.nest { return :nest }
