@@ -1,5 +1,5 @@
 // What the follower can see: a few squares around it, turned so that ahead is up.
-import ./meadow { Ground, Meadow, Place, Pose, turned }
+import ./meadow { Ground, Heading, Meadow, Place, Pose, turned }
 
 const reach = 2
 const span = 2 * reach + 1
@@ -55,6 +55,17 @@ pub fn glimpse(field: Meadow, pose: Pose) -> Glimpse {
   }
 
   Glimpse { rows }
+}
+
+// Whether someone who has stood at these places has had this one in view, and the four beside it.
+pub fn has_seen_around(visited: [Place], place: Place) -> Bool {
+  has_seen(visited, place.x, place.y)
+    and Heading.all.all(side => has_seen(visited, place.x + side.dx, place.y + side.dy))
+}
+
+// The square may be off the edge. That isn't known until it's been seen, like any other rock.
+fn has_seen(visited: [Place], x: Int, y: Int) -> Bool {
+  visited.any(place => (x - place.x).abs() <= reach and (y - place.y).abs() <= reach)
 }
 
 // Nothing that's more than two squares away, across or down, makes any difference to a glimpse.
