@@ -29,7 +29,7 @@ pub type Command =
 
 pub type Role = leader | follower
 pub type LeaderMove = map | hint | walk(List<Heading>) | stop | home
-pub type FollowerMove = tap | go | write(Rule) | erase(Int) | rules | release
+pub type FollowerMove = tap | go | write(Rule) | erase(Int) | rules | release | replay
 
 // Why a line wasn't carried out, in words for the player who sent it.
 pub data Refusal { reason: Text }
@@ -70,6 +70,7 @@ pub fn parse(line: Str) -> Command {
     ["erase", number] => :as_follower(:erase(number.to_int() else refuse("Give a rule's number.")))
     ["rules"] => :as_follower(:rules)
     ["release"] => :as_follower(:release)
+    ["replay"] => :as_follower(:replay)
     else => refuse("That isn't a command. Type help for the list.")
   }
 }

@@ -8,6 +8,7 @@ import ./lone_ant { Trip }
 import ./meadow { Heading, Meadow, Place, Pose }
 import ./old_ant
 import ./pictures
+import ./replay { Release }
 import ./rulebook { Rulebook }
 import ./sight { Glimpse }
 import ./tandem { Tandem }
@@ -15,8 +16,10 @@ import ./tandem { Tandem }
 pub type Game {
   puzzle: Frozen<Puzzle>,
   run: Tandem,
+  visited: List<Place>,         // Each place where the pair has stood, on any route.
   lesson: List<Place>? = none,  // The last route by which the pair reached the food.
   book: Rulebook = Rulebook(),
+  last_release: Release? = none,
   practice: Role? = none,       // The part of a player who practices. The old ant has the other.
   is_answer_due: Bool = false,  // The old ant has been led to the food, and has yet to speak.
 }
@@ -57,7 +60,7 @@ pub fn Game.new(take puzzle: Puzzle) -> Game {
   claim result.lesson is none and result.book.rules.is_empty() and result.practice is none
 
   run = Tandem(puzzle.field)
-  Game { puzzle: Frozen.of(puzzle), run }
+  Game { puzzle: Frozen.of(puzzle), run, visited: [run.pose.place] }
 }
 
 pub fn Game.map_number(self) -> MapNumber { @puzzle.number }
@@ -202,6 +205,7 @@ pub fn Game.play_follower(edit self, move: FollowerMove) -> News {
       written.size == rulebook.allowance and written.all(other => other.trigger != rule.trigger)
     :erase(number) => not (1 <= number <= written.size)
     :release => @lesson is none
+    :replay => old @last_release is none
   }
 
   claim if move is :go { not @run.is_paused }
@@ -236,7 +240,12 @@ pub fn Game.play_follower(edit self, move: FollowerMove) -> News {
       News { follower: @book.listing() }
     }
     :rules => News { follower: @book.listing() }
-    :release => @release()
+    :release => {
+      news = @release()
+      @last_release = Release { book: @book, visited: @visited }
+      news
+    }
+    :replay => News { follower: @replay() }
   }
 }
 
@@ -286,6 +295,12 @@ spec fn is_score_of(game: Game, score: Score) -> Bool {
 
 spec fn is_at_food(game: Game, count: Int) -> Bool {
   lone_ant.ant_after(game.puzzle.field, game.book, count).pose.place == game.puzzle.field.food
+}
+
+fn Game.replay(self) -> Text {
+  release = @last_release else refuse("Release an ant first.")
+  trip = lone_ant.walk(@puzzle.field, release.book)
+  "{release.in_words(@puzzle.field)}\n{@verdict(trip)}"
 }
 
 fn Game.verdict(self, trip: Trip) -> Text {
@@ -362,6 +377,7 @@ pub fn Game.advance(edit self) -> News {
   }
 
   turn = @run.advance() else return News {}
+  @visited.push_unique(@run.pose.place)
   count = @run.walked.size
   stride = "Step {count}: {pictures.stride(turn, @glimpse().surroundings())}"
   if @run.has_arrived(@puzzle.field) {

@@ -59,6 +59,7 @@ test "a follower's refusal says why, and nothing else" {
     (FollowerMove.go, "You haven't asked for a pause."),
     (FollowerMove.erase(1), "There's no rule 1."),
     (FollowerMove.release, "Your leader has to show you the food first."),
+    (FollowerMove.replay, "Release an ant first."),
   )
   expect follower_transcript(busy_map, [:follower(move)])[1] == :refusal(reason)
 }

@@ -45,6 +45,7 @@ pub const commands = """
                    write a rule, or replace the one for the same thing and mood
     rules, erase NUMBER
     release        send a new ant out by your rules, as often as you like
+    replay         retell the last ant's steps, with the rules that it obeyed
   {command.rule_grammar}
   On each step, the lone ant obeys one rule at most, and then moves forward if it can.
   A landmark's rule beats a rock's, and then a rule with an if beats one without.

@@ -8,7 +8,7 @@ pub fn Game.for_practice(take puzzle: Puzzle, role: Role) -> Game {
   claim result.run.is_paused == (role is :follower)
 
   run = if role is :follower { old_ants_run(puzzle) } else { Tandem(puzzle.field) }
-  Game { puzzle: Frozen.of(puzzle), run, practice: role }
+  Game { puzzle: Frozen.of(puzzle), run, visited: [run.pose.place], practice: role }
 }
 
 pub fn Game.practice_opening(self) -> News {
