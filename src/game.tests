@@ -179,3 +179,81 @@ test "an answer is dropped if the leader has gone home, whatever they've walked 
   var next = each(Game(puzzle), Game.for_practice(puzzle, :leader))
   expect next.hear_old_ant(late).leader == ""
 }
+
+// ## Replays
+
+// A plain model of the rule that wins, as README.md words it.
+fn winning_rule(field: Meadow, book: Rulebook, ant: lone_ant.Ant) -> Int? {
+  var cues = List<rulebook.Cue>()
+  if field.ground(ant.pose.place) is :landmark(kind) { cues.push(:underfoot(kind)) }
+  if field.ahead(ant.pose) is none { cues.push(:rock_ahead) }
+  for cue in cues {
+    for trigger in [rulebook.Trigger { cue, mood: ant.mood }, rulebook.Trigger { cue }] {
+      if book.rules.find_where(rule => rule.trigger == trigger) is some(index) { return index }
+    }
+  }
+
+  none
+}
+
+test "an ant's steps are retold as its follower heard them when led the same way" (
+  map: MapNumber,
+  rules: List<rulebook.Rule>,
+) {
+  puzzle = atlas.make(map)
+  var game = Game(puzzle)
+  for rule in puzzle.solution.rules.first_items(2) { _ = game.book.write(rule) }
+  for rule in rules { _ = game.book.write(rule) }
+  trip = lone_ant.walk(puzzle.field, game.book)
+
+  var lines: List<Text> = [game.book.listing()]
+  for number in 1..=trip.steps() {
+    (ant, next) = (trip.trail[number - 1], trip.trail[number])
+    index = winning_rule(puzzle.field, game.book, ant)
+    turn = index.map(at => game.book.rules[at].turn) else :straight
+    var line: Text = if turn is :straight { "Straight on" } else { "Turn {turn.name}" }
+    if next.pose.place == ant.pose.place {
+      line.add(", and bump into ROCK.")
+    } else {
+      // A pair never bumps, so it may have turned another way to get here.
+      _ = game.play_leader(:walk([next.pose.heading]))
+      heard = game.advance().follower
+      line.add(", {heard.lines()[0].cut_text(", ").1 else panic("that isn't a step")}")
+    }
+
+    change: Text = if next.mood == ant.mood { "" } else { ", now {next.mood.name}" }
+    if index is some(at) { line.add(" [rule {at + 1}{change}]") }
+    lines.push("Step {number}: {line}")
+  }
+
+  _ = game.play_leader(:home)
+  _ = game.play_leader(:walk(puzzle.known_trip().path()))
+  while game.is_moving() { _ = game.advance() }
+  lines.push(game.play_follower(:release).follower.lines()[1])
+  expect game.play_follower(:replay).follower == lines.join("\n")
+}
+
+test "a replay is the same on a map that has only rock where the follower hasn't seen" (
+  map: MapNumber,
+  rules: List<rulebook.Rule>,
+) {
+  puzzle = atlas.make(map)
+  var game = Game.for_practice(puzzle, :follower)
+  _ = game.play_follower(:go)
+  while game.is_moving() { _ = game.advance() }
+  for rule in rules { _ = game.book.write(rule) }
+  _ = game.play_follower(:release)
+
+  stood = puzzle.known_trip().trail.map(ant => ant.pose.place)
+  var walled = copy puzzle.field
+  for y in 0..meadow.height {
+    for x in 0..meadow.width {
+      if stood.all(at => max((at.x - x).abs(), (at.y - y).abs()) > 2) { walled.rows[y][x] = :rock }
+    }
+  }
+
+  // The verdict's line may differ, but the release has told it already.
+  other = Puzzle.checked(map, walled, puzzle.solution) else panic("the hint's route is untouched")
+  (here, there) = (game.replay(), Game { ..game, puzzle: Frozen.of(other) }.replay())
+  expect here.cut_last('\n').0 == there.cut_last('\n').0
+}

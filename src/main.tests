@@ -990,6 +990,7 @@ type Act =
   | write
   | erase
   | release
+  | replay
 
 type Happening = act(Player, Act) | beat
 type Happenings = List<Happening> where it.size <= 20
@@ -1005,6 +1006,7 @@ data ModelGame {
   is_paused: Bool = false,
   has_rule: Bool = false,
   has_seen_food: Bool = false,
+  rules_released: Int? = none,
 }
 
 // The games, oldest first.
@@ -1044,6 +1046,7 @@ fn Model.line(self, player: Player, act: Act) -> Text {
     :write => "turn left at moss"
     :erase => "erase 1"
     :release => "release"
+    :replay => "replay"
   }
 }
 
@@ -1065,7 +1068,7 @@ fn Model.act(edit self, player: Player, act: Act) -> Told {
       if @games[at].leader != player { return [(player, "! Only the leader can do that.\n")] }
       @games[at].act_as_leader(player, act)
     }
-    :tap | :go | :write | :erase | :release => {
+    :tap | :go | :write | :erase | :release | :replay => {
       if @games[at].leader == player { return [(player, "! Only the follower can do that.\n")] }
       @games[at].act_as_follower(player, act)
     }
@@ -1169,7 +1172,14 @@ fn ModelGame.act_as_follower(edit self, follower: Player, act: Act) -> Told {
       [(follower, "Rules (0 of 5):\n")]
     }
     :erase => [(follower, "! There's no rule 1.\n")]
-    :release if @has_seen_food => [(follower, "A new ant sets out")]
+    :release if @has_seen_food => {
+      @rules_released = Int(@has_rule)
+      [(follower, "A new ant sets out")]
+    }
+    :replay => {
+      count = @rules_released else return [(follower, "! Release an ant first.\n")]
+      [(follower, "Rules ({count} of 5):\n")]
+    }
     else => [(follower, "! Your leader has to show you the food first.\n")]
   }
 }
