@@ -36,6 +36,14 @@ pub type Game {
   claim every method except [play_follower] { @book == old @book }
   claim every method { identical(@puzzle, old @puzzle) }
 
+  // Every game begins at the nest.
+  claim @visited.has(@puzzle.field.nest)
+  claim if @last_release is some(release) { release.visited.has(@puzzle.field.nest) }
+
+  // Only a step shows the follower new ground, and only the follower's moves make a release.
+  claim every method except [advance] { @visited == old @visited }
+  claim every method except [play_follower] { @last_release == old @last_release }
+
   // The old ant owes an answer only to a leader who is still at the food.
   claim if @is_answer_due {
     @practice == :leader and @lesson == @run.walked and @run.has_arrived(@puzzle.field)
@@ -58,6 +66,7 @@ pub data News { leader: Text = "", follower: Text = "", feat: Feat? = none }
 
 pub fn Game.new(take puzzle: Puzzle) -> Game {
   claim result.lesson is none and result.book.rules.is_empty() and result.practice is none
+  claim result.last_release is none and result.visited == [puzzle.field.nest]
 
   run = Tandem(puzzle.field)
   Game { puzzle: Frozen.of(puzzle), run, visited: [run.pose.place] }
@@ -209,6 +218,17 @@ pub fn Game.play_follower(edit self, move: FollowerMove) -> News {
   }
 
   claim if move is :go { not @run.is_paused }
+
+  // Each release replaces the one that's replayed, and nothing else does.
+  claim if succeeds and move is :release {
+    @last_release == Release { book: @book, visited: @visited }
+  } else {
+    @last_release == old @last_release
+  }
+
+  // A replay changes nothing, and the leader hears nothing of it.
+  claim if move is :replay { identical(self, old self) }
+  claim if succeeds and move is :replay { result.leader == "" and result.feat is none }
 
   // Only a release earns a score. Outside practice, it does whenever the rules get an ant to the
   // food.
@@ -362,6 +382,12 @@ pub fn Game.advance(edit self) -> News {
     @lesson == @run.walked
   } else {
     @lesson == old @lesson
+  }
+
+  // A step adds just the place where it lands to those that the pair has visited.
+  claim every place: Place {
+    @visited.has(place)
+      == ((old @visited).has(place) or (old @run.is_moving() and place == @run.pose.place))
   }
 
   // The old ant is asked about each lesson that it's given.

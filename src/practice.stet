@@ -6,6 +6,7 @@ const unranked = "That was practice, so it isn't on the board."
 pub fn Game.for_practice(take puzzle: Puzzle, role: Role) -> Game {
   claim result.lesson is none and result.book.rules.is_empty() and result.practice == role
   claim result.run.is_paused == (role is :follower)
+  claim result.last_release is none and result.visited == [puzzle.field.nest]
 
   run = if role is :follower { old_ants_run(puzzle) } else { Tandem(puzzle.field) }
   Game { puzzle: Frozen.of(puzzle), run, visited: [run.pose.place], practice: role }

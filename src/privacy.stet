@@ -31,16 +31,21 @@ fn Game.knowledge(self) -> Knowledge {
 }
 
 // What a release may add to that. It names steps, and never a place.
-data Debrief { is_fed: Bool, steps: Size, loop_start: Int?, left_route_at: Int?, par: Size }
+data Debrief { outcome: Outcome, left_route_at: Int? }
+data Outcome { is_fed: Bool, steps: Size, loop_start: Int?, par: Size }
 
 fn Game.debrief(self) -> Debrief? {
   lesson = try @lesson
   trip = lone_ant.walk(@puzzle.field, @book)
-  Debrief {
+  Debrief { outcome: @outcome(@book), left_route_at: first_stray_step(trip, lesson) }
+}
+
+fn Game.outcome(self, book: Rulebook) -> Outcome {
+  trip = lone_ant.walk(@puzzle.field, book)
+  Outcome {
     is_fed: trip.ending is :fed,
     steps: trip.steps(),
     loop_start: trip.trail.find(trip.last_ant()),
-    left_route_at: first_stray_step(trip, lesson),
     par: @puzzle.par(),
   }
 }
@@ -77,7 +82,7 @@ pub fn its_own_move_tells_no_more(edit here: Game, edit there: Game, move: Follo
     fails nothing {
   claim result
 
-  if move is :release or here.knowledge() != there.knowledge() { return true }
+  if move is :release | :replay or here.knowledge() != there.knowledge() { return true }
   hear_own_move(edit here, move) == hear_own_move(edit there, move)
 }
 
@@ -86,6 +91,28 @@ pub fn a_release_tells_no_more(edit here: Game, edit there: Game) -> Bool fails 
 
   if here.knowledge() != there.knowledge() or here.debrief() != there.debrief() { return true }
   hear_own_move(edit here, :release) == hear_own_move(edit there, :release)
+}
+
+// A replay may go back over what was near the follower before that release, and repeat its verdict.
+pub fn a_replay_tells_no_more(edit here: Game, edit there: Game) -> ProofOnly<Bool> fails nothing {
+  claim result
+
+  if here.last_release != there.last_release { return proof_only(true) }
+  release = here.last_release else {
+    is_same_refusal = hear_own_move(edit here, :replay) == hear_own_move(edit there, :replay)
+    return proof_only(is_same_refusal)
+  }
+
+  spec is_alike = sight.look_alike(here.puzzle.field, there.puzzle.field, release.visited)
+    and here.outcome(release.book) == there.outcome(release.book)
+  prove if is_alike {
+    release.in_words(here.puzzle.field) == release.in_words(there.puzzle.field)
+  } by {
+    replay.unseen_squares_are_hidden(here.puzzle.field, there.puzzle.field, release)
+  }
+
+  is_same = hear_own_move(edit here, :replay) == hear_own_move(edit there, :replay)
+  proof_only(is_same or not is_alike)
 }
 
 // These can move the pair, so the follower may also be told what's near it afterward.

@@ -1,9 +1,11 @@
 // Retells a lone ant's trip to the follower who released it.
-import ./lone_ant { Ant }
-import ./meadow { Meadow, Place, Turn }
+part replay_proofs
+
+import ./lone_ant { Ant, ant_after }
+import ./meadow { Meadow, Place, Turn, turned }
 import ./pictures
 import ./rulebook { Mood, Rulebook }
-import ./sight { Surroundings }
+import ./sight { Surroundings, look_alike }
 
 // The rules that an ant was released with, and the places where its follower had stood by then.
 pub data Release { book: Rulebook, visited: List<Place> }
@@ -20,18 +22,56 @@ data Step {
 }
 
 fn Release.retell(self, field: Meadow) -> Retelling {
+  spec length = lone_ant.walk(field, @book).steps()
+  spec told = result.steps.size
+
+  // The steps are that ant's own, in order from its first, and none comes after its trip ended.
+  claim told <= length
+  claim every i in 0..told {
+    result.steps[i] == next_step(field, @book, ant_after(field, @book, i))
+  }
+
+  // Each is on ground that the follower has seen, and only a step beyond that cuts them short.
+  claim every i in 0..told { @is_in_sight(ant_after(field, @book, i + 1)) }
+  claim result.is_cut_short == (told < length)
+  claim if result.is_cut_short { not @is_in_sight(ant_after(field, @book, told + 1)) }
+
   trip = lone_ant.walk(field, @book)
   var steps = List<Step>()
   for index in 0..trip.steps() {
-    if not sight.has_seen_around(@visited, trip.trail[index + 1].pose.place) { break }
+    if not @is_in_sight(trip.trail[index + 1]) { break }
     steps.push(next_step(field, @book, trip.trail[index]))
   }
 
   Retelling { is_cut_short: steps.size < trip.steps(), steps }
 }
 
+fn Release.is_in_sight(self, ant: Ant) -> Bool { sight.has_seen_around(@visited, ant.pose.place) }
+
 // The step that this ant takes next.
 fn next_step(field: Meadow, book: Rulebook, ant: Ant) -> Step {
+  spec after = lone_ant.step(field, book, ant)
+
+  // The turn, the landing and the mood are the ant's, and a mood is named just when it changes.
+  claim after.pose.heading == turned(ant.pose.heading, result.turn)
+  claim if result.landing is some(seen) {
+    after.pose.place != ant.pose.place and seen == sight.glimpse(field, after.pose).surroundings()
+  } else {
+    after.pose.place == ant.pose.place
+  }
+
+  claim (result.new_mood else ant.mood) == after.mood and result.new_mood != ant.mood
+
+  // The rule is the one that it obeyed, which accounts for its turn and its mood.
+  claim result.rule_number == book.number_obeyed(field.sense(ant.pose), ant.mood)
+  claim if result.rule_number is some(number) {
+    1 <= number <= book.rules.size
+      and result.turn == book.rules[number - 1].turn
+      and after.mood == (book.rules[number - 1].new_mood else ant.mood)
+  } else {
+    result.turn is :straight and result.new_mood is none
+  }
+
   senses = field.sense(ant.pose)
   next = lone_ant.step(field, book, ant)
   has_moved = next.pose.place != ant.pose.place

@@ -102,6 +102,20 @@ pub fn Rulebook.decide(self, senses: Senses, mood: Mood) -> Decision {
 
 // The number that the listing gives to the rule that an ant obeys, if it obeys one.
 pub fn Rulebook.number_obeyed(self, senses: Senses, mood: Mood) -> Int? {
+  // That rule applies, no other beats it, and the ant does as it says.
+  claim if result is some(number) {
+    1 <= number <= @rules.size
+      and @rules[number - 1].trigger.is_met(senses, mood)
+      and @decide(senses, mood) == @rules[number - 1].decision(mood)
+      and every rule in @rules {
+        if rule.trigger.is_met(senses, mood) {
+          rule.trigger.precedence() <= @rules[number - 1].trigger.precedence()
+        }
+      }
+  } else {
+    @rules.all(rule => not rule.trigger.is_met(senses, mood))
+  }
+
   @rules.find(try @rule_for(senses, mood)).map(index => index + 1)
 }
 
