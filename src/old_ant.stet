@@ -217,6 +217,7 @@ fn Search.settle(edit self, field: Meadow, route: [Place], attempt: Attempt, cue
 
   @suppose(field, route, attempt, cue, :idle)
   for turn_index, turn in Turn.all {
+    // Every rule with an earlier turn has been tried, if it was worth trying.
     invariant every done: Decision {
       if Int(done.turn) < turn_index and is_worth_trying(field, route, attempt, done) {
         is_tried(field, route, attempt, cue, :rule(done), @best)

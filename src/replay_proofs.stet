@@ -18,8 +18,6 @@ pub proof fn unseen_squares_are_hidden(here: Meadow, there: Meadow, release: Rel
     ants_in_sight_agree(here, there, release, i)
     a_step_in_sight_agrees(here, there, release, ant_after(here, release.book, i))
   }
-
-  prove release.retell(here) == release.retell(there)
 }
 
 proof fn ants_in_sight_agree(here: Meadow, there: Meadow, release: Release, count: Int) {

@@ -98,6 +98,7 @@ pub proof fn seen_squares_agree(here: Meadow, there: Meadow, visited: [Place], p
   claim here.sense(pose) == there.sense(pose)
   claim glimpse(here, pose).surroundings() == glimpse(there, pose).surroundings()
 
+  // These are the only squares that an ant notices.
   prove spot_from(here, pose, 0, 0) == spot_from(there, pose, 0, 0)
   prove spot_from(here, pose, 1, 0) == spot_from(there, pose, 1, 0)
   prove spot_from(here, pose, 0, -1) == spot_from(there, pose, 0, -1)
