@@ -1,4 +1,4 @@
-// Tries the built server over real sockets: many pairs at once, the longest run, the longest line
+// Tries the built server over real sockets: many pairs at once, the longest run, line and replay,
 // and the old ant's hardest route, and then restarts on the same folder and on another.
 import exec
 import net
@@ -13,6 +13,7 @@ fn main() {
   with_server(program, port, [], () => {
     _ = tasks.map_index(pair_count, index => play(port, "lead{index}", "follow{index}"))
     play_the_longest_run(port)
+    hear_the_longest_replay(port)
     _ = tasks.map_index(2, index => stump_the_old_ant(port, "teacher{index}"))
     interrupt_the_old_ant(port)
   })
@@ -80,6 +81,28 @@ fn play_the_longest_run(port: net.Port) {
   _ = ask(leader, "walk{" n4 s4".repeat(125)}", until: "On your way.")
   _ = hear(follower, "Step 1000: ")
   _ = ask(leader, "walk n", until: "! A run can't be over 1000 steps.")
+}
+
+// A search of all rulebooks on the 99 maps found no longer trip than this. Its replay takes 34 KB,
+// and has to fit in the follower's outbox, however many are asked for at once.
+fn hear_the_longest_replay(port: net.Port) {
+  (leader, follower) = (arrive(port, "guide"), arrive(port, "curious"))
+  _ = ask(leader, "lead 12", until: "Waiting for someone")
+  _ = ask(follower, "follow guide", until: "Press Enter")
+
+  // Between them, these two routes show the follower all the ground that the ant will cover.
+  tour = "n2 e9 s4 w7 s4 w1 n1 w1 e15 n2 e1"
+  _ = ask(leader, "walk {tour}", until: "Where next?")
+  _ = ask(leader, "home\nwalk e3 s7 e11 n10 e2", until: "You reach the food")
+  rules = """
+    right at acorn then keen
+    back at acorn if keen then wary
+    right at moss
+    left at twig
+    back at rock
+    """
+  heard = ask(follower, "{rules}\nrelease\n{"replay\n".repeat(30)}quit", until: "Goodbye.")
+  if heard.count("\nStep 657: ") != 30 { panic("a replay wasn't told in full") }
 }
 
 // Of all the routes that were tried on the 99 maps, this gives the old ant most to think about.
