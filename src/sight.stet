@@ -59,6 +59,9 @@ pub fn glimpse(field: Meadow, pose: Pose) -> Glimpse {
 
 // Whether someone who has stood at these places has had this one in view, and the four beside it.
 pub fn has_seen_around(visited: [Place], place: Place) -> Bool {
+  // So a step along a route that the pair walked is always told, and so is the first step off it.
+  claim if visited.any(stood => stood.distance(place) <= 1) { result }
+
   has_seen(visited, place.x, place.y)
     and Heading.all.all(side => has_seen(visited, place.x + side.dx, place.y + side.dy))
 }
