@@ -33,6 +33,15 @@ They turned right at the first rock and left at the second, so the new ant has t
 
 The lone ant finds the food in 13 steps, which beats the par of 17, and `scores 1` shows the pair's place.
 
+## Replaying a trip
+
+`replay` retells the last ant's trip to the follower: the rules that it was released with, its steps, and how it ended. Each step names the rule that the ant obeyed, and any change of mood.
+
+    Step 1: Straight on, onto bare earth. (ahead: ROCK)
+    Step 2: Turn right, onto bare earth. [rule 1, now keen]
+
+A follower is shown only what has been near them, so if the ant strays beyond that, the steps stop there and the replay says so. To hear more, be led that way and release another ant.
+
 ## Practicing alone
 
 The server plays the other part, as "the old ant". Practice is never scored.
@@ -69,7 +78,14 @@ The ant leaves the nest calm and facing east. On each step it obeys one rule at 
 
 **What the follower is told**
 - Its view doesn't depend on anything outside the five-by-five square around it.
-- All that a game tells it, refusals included, depends only on that view, its own moves and rules, the names, the map's number, whether it's practice, the pair's heading and count of steps, whether they're paused or have seen the food, and the leader's stopping or going home. A release adds only how the trip ended and at which step, the step that a loop repeats, the step at which it left the leader's route, and par. The proof is in src/privacy.stet.
+- Apart from a replay, all that a game tells it, refusals included, depends only on that view, its own moves and rules, the names, the map's number, whether it's practice, the pair's heading and count of steps, whether they're paused or have seen the food, and the leader's stopping or going home. A release adds only how the trip ended and at which step, the step that a loop repeats, the step at which it left the leader's route, and par. The proof is in src/privacy.stet.
+- A replay depends only on the last release's rules, the places where the pair had stood by then, the squares that were in view from them, how that trip ended and par.
+
+**Replays**
+- The steps that a replay is worded from are those of an ant with the last release's rules, in order from the first. Each has that ant's turn, its bump or landing, the rule that it obeyed if any, and its mood just when that changed.
+- They're never cut short at a step that lands on or beside a place where the pair had stood. Just where they stop beyond that is only tested.
+- Only a release changes which rules are replayed. A replay is refused exactly when the game has had no release.
+- A replay leaves the game exactly as it was, earns no score and tells the leader nothing.
 
 **The boards**
 - A score is the number of steps that the rules take to first reach the food, and outside practice, a release of rules that get there always earns one.
@@ -88,4 +104,5 @@ They start from a move that has been parsed and handed to a game, and end with t
 - Pairing, roles, practice, and that each command reaches the right game and each message the right player are tested against a plain model of five players. So is that nobody but a leader is sent a picture of the whole map.
 - The step at which a lone ant is said to leave the leader's route is tested against a plain model, on generated rules and routes.
 - That the old ant leads along the hint's route is tested on all 99 maps. That its thinking is begun and its answer delivered is tested through the server, and so is the two-second limit, on the slowest route that's known. That other games keep their pace meanwhile was measured by hand.
+- A replay's wording and numbering are tested against a plain model, and against what a follower hears when led the same way. The longest that any rules give, 657 steps on map 12, was found by a search outside this project, and is tested through the server.
 - The rest is only tested: reading commands and rules, the wording and pictures, that the pair steps on each beat, that an earned score is passed on to be saved under the right names, that a map never changes, the limits on connections, and that an announced place survives a crash or a power failure.
