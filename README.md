@@ -104,5 +104,5 @@ They start from a move that has been parsed and handed to a game, and end with t
 - Pairing, roles, practice, and that each command reaches the right game and each message the right player are tested against a plain model of five players. So is that nobody but a leader is sent a picture of the whole map.
 - The step at which a lone ant is said to leave the leader's route is tested against a plain model, on generated rules and routes.
 - That the old ant leads along the hint's route is tested on all 99 maps. That its thinking is begun and its answer delivered is tested through the server, and so is the two-second limit, on the slowest route that's known. That other games keep their pace meanwhile was measured by hand.
-- A replay's wording and numbering are tested against a plain model, and against what a follower hears when led the same way. The longest that any rules give, 657 steps on map 12, was found by a search outside this project, and is tested through the server.
+- A replay's wording and numbering, and that it's put together from those steps, are tested against a plain model, and against what a follower hears when led the same way. The longest that any rules give, 657 steps on map 12, was found by a search outside this project, and is tested through the server.
 - The rest is only tested: reading commands and rules, the wording and pictures, that the pair steps on each beat, that an earned score is passed on to be saved under the right names, that a map never changes, the limits on connections, and that an announced place survives a crash or a power failure.
