@@ -65,26 +65,32 @@ The ant leaves the nest calm and facing east. On each step it obeys one rule at 
 - A game never has more than five rules, and only the follower's moves change them. Erasing takes out just the rule with that number.
 
 **The pair**
-- It walks from the nest one square at a time, in the directions that the leader chose, never onto a rock and never past the food. A path is refused only if it hits a rock, makes the run too long or starts at the food.
+- It walks from the nest one square at a time, in the directions that the leader chose, never onto a rock and never past the food.
+- Once a follower has joined, a path is refused only if it hits a rock, makes the run too long or starts at the food.
 - Once the follower taps, no move of the leader's and no passing of time moves the pair, and only `go` ends the pause.
 - The follower can release an ant exactly when the pair has reached the food at least once in that game.
 
 **The old ant**
-- It's stumped only when no five rules or fewer bring a lone ant along the route to the food, and then no rules keep to the route as far as the step that it names.
+- It's stumped only when no set of up to five rules takes a lone ant along the route to the food. No such rules keep to the route as far as the step that stumps it.
 - When it writes rules, no others follow the route in fewer steps, or in as few with fewer rules. Its thinking always ends.
-- That its own rules follow the route to the food, or reach the step before the one that it names, is checked with a real lone ant on every call. It's proved that no answer skips the check.
-- A game asks it about each route by which its leader reaches the food. The game takes one answer, and only if it's about that map and route and the pair is still at the food.
+- Its own rules follow the route to the food, or up to the step that stumps it. That's checked with a real lone ant on every call, and it's proved that no answer skips the check.
+- Its leader gets at most one answer for each arrival at the food, only about that map and route, and only while the pair is still there. That an answer always comes is only tested.
 - Its follower's `home` returns to a pause at the nest, and is refused exactly during a pause. No other follower's `home` is heeded. What's said of the pair above, and of the follower below, holds in practice too.
 
 **What the follower is told**
 - Its view doesn't depend on anything outside the five-by-five square around it.
-- Apart from a replay, all that a game tells it, refusals included, depends only on that view, its own moves and rules, the names, the map's number, whether it's practice, the pair's heading and count of steps, whether they're paused or have seen the food, and the leader's stopping or going home. A release adds only how the trip ended and at which step, the step that a loop repeats, the step at which it left the leader's route, and par. The proof is in src/privacy.stet.
-- A replay depends only on the last release's rules, the places where the pair had stood by then, the squares that were in view from them, how that trip ended and par.
+- Nothing else that a game tells it, even a refusal, gives away more of the map. The proof is in src/privacy.stet. What it's told depends only on:
+  - that view, and its own moves and rules
+  - the names, the map's number, and whether it's practice
+  - the pair's heading and count of steps, and whether they're paused or have reached the food
+  - the leader's stopping or going home
+- A release adds only how the trip ended and at which step, the step that a loop repeats, the step at which the ant left the leader's route, and par.
+- A replay depends only on the last release's rules, how that trip ended, par, and where the pair had stood by then and what was in view from there.
 
 **Replays**
-- The steps that a replay is worded from are those of an ant with the last release's rules, in order from the first. Each has that ant's turn, its bump or landing, the rule that it obeyed if any, and its mood just when that changed.
-- They're never cut short at a step that lands on or beside a place where the pair had stood. Just where they stop beyond that is only tested.
-- Only a release changes which rules are replayed. A replay is refused exactly when the game has had no release.
+- A replay's steps are the released ant's own, in order from the first. Each has that ant's turn, its bump or landing, any rule that it obeyed and any change of mood.
+- It isn't cut short while the ant stays on or beside squares where the pair had stood before the release. Just where it stops beyond that is only tested.
+- Only a release changes which rules are replayed. A follower is refused a replay exactly when the game has had no release.
 - A replay leaves the game exactly as it was, earns no score and tells the leader nothing.
 
 **The boards**
@@ -96,13 +102,15 @@ The ant leaves the nest calm and facing east. On each step it obeys one rule at 
 
 ## Where the proofs stop
 
-They start from a move that has been parsed and handed to a game, and end with the text that the game returns and the change that's handed to the store. They take the store's library on trust, and don't rule out a panic. The proof of what the follower is told is about one game. It says nothing of timing, or of a player who looks at the same map as a leader, beforehand or from a second connection, which the rules allow.
+They start from a move that has been parsed and handed to a game. They end with the answer that the game works out, and the change that's handed to the store. Putting an answer into words is only tested, so it isn't proved that a verdict, a replay, the old ant's answer or a board prints the right numbers and rules. The proofs take the store's library on trust, and don't rule out a panic.
+
+The proof that the follower is told nothing more does cover the very words, but it's about one game. It says nothing of timing, or of a player who looks at the same map as a leader, beforehand or from a second connection, which the rules allow.
 
 ## What's checked or only tested
 
 - That a map has a route within five rules is checked each time the map is made, and it's proved that no map skips the check. A test plays all 99 to par through the server, and reads each one's board.
 - Pairing, roles, practice, and that each command reaches the right game and each message the right player are tested against a plain model of five players. So is that nobody but a leader is sent a picture of the whole map.
 - The step at which a lone ant is said to leave the leader's route is tested against a plain model, on generated rules and routes.
-- That the old ant leads along the hint's route is tested on all 99 maps. That its thinking is begun and its answer delivered is tested through the server, and so is the two-second limit, on the slowest route that's known. That other games keep their pace meanwhile was measured by hand.
+- That the old ant leads along the hint's route is tested on all 99 maps. That it's asked about the leader's route and its answer is delivered is tested through the server, and so is the two-second limit, on the slowest route that's known. That other games keep their pace meanwhile was measured by hand.
 - A replay's wording and numbering, and that it's put together from those steps, are tested against a plain model, and against what a follower hears when led the same way. The longest that any rules give, 657 steps on map 12, was found by a search outside this project, and is tested through the server.
 - The rest is only tested: reading commands and rules, the wording and pictures, that the pair steps on each beat, that an earned score is passed on to be saved under the right names, that a map never changes, the limits on connections, and that an announced place survives a crash or a power failure.
