@@ -74,12 +74,12 @@ The ant leaves the nest calm and facing east. On each step it obeys one rule at 
 - It's stumped only when no set of up to five rules takes a lone ant along the route to the food. No such rules keep to the route as far as the step that stumps it.
 - When it writes rules, no others follow the route in fewer steps, or in as few with fewer rules. Its thinking always ends.
 - Its own rules follow the route to the food, or up to the step that stumps it. That's checked with a real lone ant on every call, and it's proved that no answer skips the check.
-- Its leader gets at most one answer for each arrival at the food, only about that map and route, and only while the pair is still there. That an answer always comes is only tested.
+- Its leader gets an answer only about the map and route just walked, and only while the pair is still at the food. That an answer comes, and just once, is only tested.
 - Its follower's `home` returns to a pause at the nest, and is refused exactly during a pause. No other follower's `home` is heeded. What's said of the pair above, and of the follower below, holds in practice too.
 
 **What the follower is told**
 - Its view doesn't depend on anything outside the five-by-five square around it.
-- Nothing else that a game tells it, even a refusal, gives away more of the map. The proof is in src/privacy.stet. What it's told depends only on:
+- Apart from releases and replays, all that a game tells it, refusals included, depends only on:
   - that view, and its own moves and rules
   - the names, the map's number, and whether it's practice
   - the pair's heading and count of steps, and whether they're paused or have reached the food
@@ -104,7 +104,7 @@ The ant leaves the nest calm and facing east. On each step it obeys one rule at 
 
 They start from a move that has been parsed and handed to a game. They end with the answer that the game works out, and the change that's handed to the store. Putting an answer into words is only tested, so it isn't proved that a verdict, a replay, the old ant's answer or a board prints the right numbers and rules. The proofs take the store's library on trust, and don't rule out a panic.
 
-The proof that the follower is told nothing more does cover the very words, but it's about one game. It says nothing of timing, or of a player who looks at the same map as a leader, beforehand or from a second connection, which the rules allow.
+The proof that the follower is told nothing more, in src/privacy.stet, does cover the very words, but it's about one game. It says nothing of timing, or of a player who looks at the same map as a leader, beforehand or from a second connection, which the rules allow.
 
 ## What's checked or only tested
 
