@@ -22,3 +22,21 @@ These follow from choices in NOTES.md or README.md, or from how the store recove
 
 ### What's called proved
 Three slips were put into a throwaway copy, and `stet prove` still passed all 203 claims: the old ant is never asked about a route of 50 steps or more, it names the wrong step when stumped, and a verdict gives the wrong number of steps. The committed program has none of them. README.md now says that the asking and the wording of answers are only tested.
+
+## 2027-01-09, a second look, where the review above hadn't been
+
+**No bug was found.** What's called proved wasn't checked again.
+
+### What was tried, on the built server
+- **Every rulebook on every map,** by a separate exhaustive search. Each map's best rules got the same score on its board, and the old ant matched them when led along their route. Each map's wordiest trip was replayed in full, to the expected size. The longest is the 657 steps that README.md gives, and no replay comes near the 64 KB limit. Par can be beaten on 90 maps.
+- **What the pair is shown,** against a separate model, on random walks over all 99 maps: 12,113 step lines, 2,650 close-ups and as many leader's maps, and 3,290 paths into a rock.
+- **An upgrade, and full boards.** The first finished version (8767267) has the same 99 maps, pars and hints, and its saved boards were read whole. All 9,900 places were then filled, and kept their order through a stop and two kills.
+- **An hour of steady play:** 55,000 releases, 18,000 of the longest replay and 18,000 games begun and left. Memory stayed under 7 MB. A rule left half typed for 56 minutes was still taken.
+- **A crowd and a lack of room:** 6,000 walking pairs, with floods of `who` and `lead` (a step took 1.6 to 1.75 seconds), a full server, a follower who stops reading, and one core with 64 MB. Pairs under way kept their games when the server was full.
+- **Writes to the disk that fail and then work.** No place was announced until it was saved, and releasing again saved it.
+- Odd `--pace` and `--data` values, signals during a walk, a tap sent to a frozen server, telnet's control bytes, near misses of rules and paths, and the server's output fed back to it.
+
+### For the owner to decide
+Question 3 above has now been seen. The follower released an ant every 20 seconds, and after an hour the silent leader was dropped, which ended the game. There's one new question.
+
+6. **Should a player who has hung up stay until all their lines have been read?** Lines are read at 10 a second, and a blank one from anyone but a follower gets no answer, so the server doesn't notice that they've gone. Ann typed `lead 1`, sent 1,200 blank lines and closed her connection. For two minutes she was still in `games`, her name was refused to a new connection, and a follower could join her and wait. On a server limited to 80 connections, 80 clients each sent a name and 50,000 blank lines, and hung up. Newcomers still got "The nest is full" 31 minutes later, when the trial ended. It isn't counted as a bug, since it follows from the pace in NOTES.md, takes odd input, and staying connected would hold a place too.
