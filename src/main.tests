@@ -62,19 +62,6 @@ test "an endless line or an hour's silence ends a connection" {
   })
 }
 
-test "news from a partner doesn't put off the end of a silent player's hour" {
-  with_server(() => {
-    pair_up("ann", "bob")
-    for line in ["tap", "go", "tap"] {
-      wait(19m, jumps: 5)
-      _ = say("bob", line)
-    }
-
-    wait(5m, jumps: 5)
-    expect hear("ann").ends_with("You've been still for too long. Goodbye.\n")
-  })
-}
-
 test "a list of players shows the first 50" {
   with_server(() => {
     for number in 10..=61 { arrive("p{number}") }
@@ -906,6 +893,85 @@ test "a replay is the same on the move, whatever the leader does at once, and lo
     wait(30s)
     whole = heard + midway + hear("bob")
     expect whole.count(retold) == 2 and steps_in(whole.replace(retold, "")) == 13
+  })
+}
+
+// ## Silence
+
+const too_still = "You've been still for too long. Goodbye.\n"
+
+// Whether the server has closed the connection for its silence.
+fn is_dropped(name: Str) -> Bool {
+  reply = write_bytes(name, "", 200ms)
+  expect reply.is_closed() == reply.bytes().ends_with(too_still)
+  reply.is_closed()
+}
+
+test "a leader who has nothing to type stays while the follower releases ants" {
+  with_server(() => {
+    prepare("ann", "bob", "turn left at rock")
+    for _ in 0..18 {
+      wait(10m, jumps: 5)
+      expect say("bob", "release").contains("It finds the food in 27 steps! Par is 17.\n")
+      expect shows_far_squares(hear("ann"))
+    }
+
+    expect say("bob", "replay").starts_with("Rules (1 of 5):\n  1. turn left at rock\nStep 1: ")
+    expect say("ann", "home").starts_with("Map 1.")
+  })
+}
+
+test "a silent follower stays while the leader types, and hears nothing of it" {
+  with_server(() => {
+    prepare("ann", "bob", "turn left at rock")
+    for _ in 0..18 {
+      wait(10m, jumps: 5)
+      expect say("ann", "map").starts_with("Map 1.") and hear("bob") == ""
+    }
+
+    expect say("bob", "rules") == "Rules (1 of 5):\n  1. turn left at rock\n"
+  })
+}
+
+test "a pair's hour begins at follow, and neither news nor a stranger puts off anyone else's" {
+  with_server(() => {
+    for name in ["ann", "bob", "cy"] { arrive(name) }
+    _ = say("ann", "lead 1")
+    _ = say("cy", "practice follow 1\ngo")
+    wait(50m, jumps: 20)
+    expect hear("cy").contains("Step 17: ")
+    expect say("bob", "follow ann").starts_with("You follow ann")
+    wait(9m, jumps: 5)
+    expect not is_dropped("cy")
+    wait(70s)
+    expect is_dropped("cy")
+
+    wait(49m, jumps: 5)
+    expect not is_dropped("ann") and not is_dropped("bob")
+    wait(5m, jumps: 5)
+    expect is_dropped("ann") and is_dropped("bob")
+  })
+}
+
+test "once a game is over, each player keeps the time that they had left" {
+  with_server(() => {
+    pair_up("ann", "bob")
+    for _ in 0..12 {
+      wait(10m, jumps: 5)
+      _ = say("bob", "rules")
+    }
+
+    wait(10m, jumps: 5)
+    _ = say("bob", "leave")
+    expect hear("ann").starts_with("bob left, so the game is over.")
+    for pause in [10m, 10m, 10m, 10m, 10m, 9m] {
+      wait(pause, jumps: 5)
+      _ = say("bob", "who")
+    }
+
+    expect not is_dropped("ann")
+    wait(5m, jumps: 5)
+    expect is_dropped("ann") and not is_dropped("bob")
   })
 }
 
