@@ -1338,3 +1338,82 @@ test "the same holds when some of them are practicing" (happenings: Happenings) 
     for happening in two_practice + happenings + [Happening.beat] { model.compare(happening) }
   })
 }
+
+// ## Silence against a plain model
+
+// The model above decides who is in a game with whom. Besides its acts, a player can type things
+// that reach no game, or nothing at all.
+type Typing = act(Act) | blank | nonsense | half_a_line | overlong_line | quit
+type Sevens = Int where 0 <= it <= 9
+
+// Each player types after a multiple of seven minutes, so that none does so just as an hour ends.
+type Spells = List<(Sevens, Player, Typing)> where it.size <= 8
+
+// Each player's minutes of silence.
+data Silences { model: Model = Model {}, minutes: [Int; 5] = [0; 5] }
+
+fn Silences.with_partner(self, player: Player) -> List<Player> {
+  at = @model.find(player) else return [player]
+  [@model.games[at].leader, @model.games[at].follower].filter_map(member => member)
+}
+
+fn Silences.come_back(edit self, player: Player) {
+  _ = @model.act(player, :drop_out)
+  @minutes[Int(player)] = 0
+  close(player.name)
+  wait(200ms)
+  arrive(player.name)
+}
+
+fn Silences.pass(edit self, minutes: Int) {
+  wait(1m * minutes, jumps: 2)
+  for edit each in @minutes { each += minutes }
+  for player in Player.all {
+    expect is_dropped(player.name) == (@minutes[Int(player)] > 60)
+  }
+
+  for player in Player.all {
+    if @minutes[Int(player)] > 60 { @come_back(player) }
+  }
+}
+
+fn Silences.hear(edit self, player: Player, typing: Typing) {
+  if typing is :act(:drop_out) { return @come_back(player) }
+  typed: Text = match typing {
+    :act(act) => "{@model.line(player, act)}\n"
+    :blank => "\n"
+    :nonsense => "xyzzy\n"
+    :half_a_line => " "
+    :overlong_line => "{"x".repeat(1025)}\n"
+    :quit => "quit\n"
+  }
+
+  // It counts for the partner that it leaves, and for the one that it joins.
+  _ = write_bytes(player.name, typed, 200ms)
+  before = @with_partner(player)
+  if typing is :act(act) { _ = @model.act(player, act) }
+  for member in before + @with_partner(player) { @minutes[Int(member)] = 0 }
+  if typing is :overlong_line | :quit { @come_back(player) }
+}
+
+test "a player is dropped just when neither they nor a partner has typed for an hour" (
+  spells: Spells,
+) {
+  scenarios.run(main, settings: ["--listen", "127.0.0.1:8090", "--pace", "1h"], () => {
+    for player in Player.all { arrive(player.name) }
+    one_of_each_kind: List<(Sevens, Player, Typing)> = [
+      (0, :ann, :act(:lead)),
+      (0, :cy, :act(:lead)),
+      (0, :di, :act(:practice_following)),
+      (1, :bob, :act(:follow(:ann))),
+    ]
+    var silences = Silences {}
+    for (sevens, player, typing) in one_of_each_kind + spells {
+      silences.pass(7 * sevens)
+      silences.hear(player, typing)
+    }
+
+    // Nobody types again, until everyone's hour has ended.
+    for _ in 0..9 { silences.pass(7) }
+  })
+}
