@@ -18,6 +18,7 @@
 12. Following the old ant, I'm shown only what's near me, and my tap holds it until I say go.
 13. A replay never tells of a step, a rule or a mood that wasn't that ant's.
 14. A replay changes nothing: not my rules, a pause, our place or a board.
+15. I'm never dropped for silence while my partner has typed within the hour.
 
 ## Other rules that a player would notice
 - Names run on trust. A name belongs to whoever is connected under it, so anyone can add a trip under a free one.
@@ -41,6 +42,7 @@
 - A run has at most 1,000 steps, and a list of players shows the first 50.
 - After a burst of 40 lines, a connection's lines are read at 10 a second, even before it has a name.
 - A connection is closed after a line of over 1,024 bytes, after an hour's silence (five minutes before it has a name), or when it falls 64 KB behind in reading or blocks the server's writes for a minute.
+- In a game between two people, whatever either types counts as typed by both, from the `follow` that pairs them to the line that ends the game. That includes a refused line, or part of one. Afterwards, each keeps the time that they had left. What a player is sent never counts.
 
 ### In a replay
 - `replay` retells the trip of the last ant released in this game, all at once and to the follower alone: the rules as `rules` listed them then, a line for each step, and the verdict's line on how the trip ended.

@@ -16,11 +16,16 @@ pub shared port Shared = SharedState<Colony>
 // If `is_last` is set, the connection ends once the text has been sent.
 pub data Outbox { text: Text = "", is_last: Bool = false }
 
-// `host` is whoever started the game that the player is in, which may be the player.
-data Player { outbox: Outbox = Outbox {}, host: Name? = none }
+data Player {
+  typed_at: MonotonicTime,  // When the player last typed, or their partner at the time did.
+  outbox: Outbox = Outbox {},
+  host: Name? = none,  // Whoever started the game that the player is in, which may be the player.
+}
 
 // A part that has no name is the old ant's, or is waiting for a follower.
 data Pair { game: Game, leader: Name? = none, follower: Name? = none }
+
+fn Pair.members(self) -> List<Name> { [@leader, @follower].filter_map(member => member) }
 
 pub type Colony {
   players: Table<Name, Player> = Table(),
@@ -72,9 +77,9 @@ pub fn Colony.take_outbox(edit self, name: Name) -> Outbox {
 // ## Coming and going
 
 // Returns false if the name is taken.
-pub fn Colony.arrive(edit self, name: Name) -> Bool {
+pub fn Colony.arrive(edit self, name: Name, now: MonotonicTime) -> Bool {
   if @players.has(name) { return false }
-  @players.put(name, Player {})
+  @players.put(name, Player { typed_at: now })
   true
 }
 
@@ -83,6 +88,14 @@ pub fn Colony.depart(edit self, edit tx: Tx, name: Name) {
   if @players.at(name).host is some(host) { @break_up(edit tx, host, name) }
   @players.remove(name)
 }
+
+// What either partner types counts for both.
+pub fn Colony.note_typing(edit self, name: Name, now: MonotonicTime) {
+  members = if @players.at(name).host is some(host) { @pairs.at(host).members() } else { [name] }
+  for member in members { @players.at_to_edit(member).typed_at = now }
+}
+
+pub fn Colony.typed_at(self, name: Name) -> MonotonicTime { @players.at(name).typed_at }
 
 pub fn Colony.roll_call(self) -> Text {
   listing(
@@ -139,6 +152,7 @@ pub fn Colony.follow(edit self, edit tx: Tx, name: Name, wanted: Name?) {
   @waiting.remove(leader)
   @players.at_to_edit(name).host = leader
   @pairs.at_to_edit(leader).follower = name
+  @note_typing(name, @typed_at(name))  // The line that pairs them counts for both.
   @tell_pair(edit tx, leader, @pairs.at(leader).game.opening(leader, name))
 }
 
@@ -158,8 +172,7 @@ pub fn Colony.leave(edit self, edit tx: Tx, name: Name) { @break_up(edit tx, @ho
 
 // Ends the game for both players.
 fn Colony.break_up(edit self, edit tx: Tx, host: Name, leaver: Name) {
-  members = [@pairs.at(host).leader, @pairs.at(host).follower].filter_map(member => member)
-  for member in members {
+  for member in @pairs.at(host).members() {
     @players.at_to_edit(member).host = none
     who: Str = if member == leaver { "You" } else { leaver }
     @tell(edit tx, member, "{who} left, so the game is over. Type lead or follow to play again.")

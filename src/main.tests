@@ -975,6 +975,28 @@ test "once a game is over, each player keeps the time that they had left" {
   })
 }
 
+test "a half-typed line holds up no news, lasts while the partner types, and then runs out" {
+  with_server(() => {
+    pair_up("ann", "bob")
+    expect write_bytes("ann", "x".repeat(each(1, 1024, 1025)), 200ms).bytes().is_empty()
+    for _ in 0..3 {
+      wait(50m, jumps: 5)
+      _ = say("bob", "tap\ngo")
+      expect hear("ann").ends_with("Your follower is ready to go on.\n")
+    }
+
+    wait(61m, jumps: 5)
+    expect is_dropped("ann")
+  })
+}
+
+test "a line that's too long ends a connection before the line has ended" {
+  with_server(() => {
+    arrive("ann")
+    expect write_bytes("ann", "x".repeat(1026), 1s).bytes() == "That line is too long. Goodbye.\n"
+  })
+}
+
 // ## Players who misbehave
 
 test "a flood of lines is slowed, and each is still answered" {

@@ -15,7 +15,7 @@ import ./scores { database }
 
 const max_line_size = 1024
 
-// A player may be silent for a long time while their partner thinks.
+// A player is dropped once neither they nor their partner has typed for this long.
 const player_idle_timeout = 1h
 
 // Nobody types this fast. A script that does is slowed, so that it can't bury its partner in news
@@ -41,7 +41,7 @@ pub fn handle_connection(edit connection: listener.Connection) {
   connection.send(help.banner)
   var allowance = Bucket.full(line_rate, Clock.monotonic())
   visit = ask_name(edit connection, edit allowance)
-  connection.idle_timeout = player_idle_timeout
+  connection.idle_timeout = forever  // The listener knows nothing of partners.
   tell(visit.name, help.welcome(visit.name))
   loop {
     line = next_line(edit connection, visit.name) else return
@@ -65,7 +65,10 @@ fn ask_name(edit connection: listener.Connection, edit allowance: Bucket) -> Vis
       continue
     }
 
-    if shared_state.change(Shared, (state, _) => state.arrive(name)) { return Visit { name } }
+    if shared_state.change(Shared, (state, _) => state.arrive(name, Clock.monotonic())) {
+      return Visit { name }
+    }
+
     connection.send("! Someone here has that name. Try another.\n")
   }
 }
@@ -78,14 +81,30 @@ fn next_line(edit connection: listener.Connection, name: Name) -> Text? {
     if outbox.is_last { return none }
 
     connection.mark_idle()
-    line = connection.read_line_or(
-      max_line_size,
+    event = connection.wait_for_more_input_or(
       colony.output_added(name),
+      time_left(name),
       () => shared_state.read(Shared, state => state.has_output(name)),
-    ) else continue
-    return line.utf8_lossy()
+    )
+
+    if event is :input {
+      shared_state.change(Shared, (state, _) => state.note_typing(name, Clock.monotonic()))
+      if is_line_over(connection.buffered()) {
+        return connection.read_line(max_line_size).utf8_lossy()
+      }
+    } else if time_left(name) <= 0s {
+      fail listener.EndReason.idle
+    }
   }
 }
+
+fn time_left(name: Name) -> Duration {
+  shared_state.read(Shared, state => state.typed_at(name)) + player_idle_timeout - Clock.monotonic()
+}
+
+// Whether the first line has ended or is too long already, so that `read_line` won't wait. That
+// allows one more byte, for a carriage return.
+fn is_line_over(input: [u8]) -> Bool { input.has('\n') or input.size > max_line_size + 1 }
 
 fn wait_for_turn(edit connection: listener.Connection, edit allowance: Bucket) {
   while allowance.try_take(line_rate, Clock.monotonic()) is :wait(delay) {
