@@ -997,6 +997,34 @@ test "a line that's too long ends a connection before the line has ended" {
   })
 }
 
+// ## Hanging up
+
+// Sends the lines without waiting for their answers, closes the connection, and lets five seconds
+// pass.
+fn hang_up_after(name: Str, lines: Str) {
+  _ = write_bytes_until(name, lines, 10ms, _ => true)
+  close(name)
+  wait(5s)
+}
+
+test "a player who sends many blank lines and hangs up is gone within five seconds" {
+  with_server(() => {
+    for name in ["ann", "bob"] { arrive(name) }
+    _ = say("ann", each("who", "lead 1", "practice lead 1"))
+    hang_up_after("ann", each("\n".repeat(1200), "\n".repeat(50_000), " \n".repeat(30_000)))
+    expect say("bob", "games").starts_with("Nobody is waiting")
+    arrive("ann")
+  })
+}
+
+test "their follower hears of it within five seconds" {
+  with_server(() => {
+    pair_up("ann", "bob")
+    hang_up_after("ann", "\n".repeat(1200))
+    expect hear("bob").starts_with("ann left, so the game is over.")
+  })
+}
+
 // ## Players who misbehave
 
 test "a flood of lines is slowed, and each is still answered" {

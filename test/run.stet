@@ -1,5 +1,6 @@
 // Tries the built server over real sockets: many pairs at once, the longest run, line and replay,
-// and the old ant's hardest route, and then restarts on the same folder and on another.
+// the old ant's hardest route, and both ways of closing a connection, and then restarts on the same
+// folder and on another.
 import exec
 import net
 import settings
@@ -16,6 +17,11 @@ fn main() {
     hear_the_longest_replay(port)
     _ = tasks.map_index(2, index => stump_the_old_ant(port, "teacher{index}"))
     interrupt_the_old_ant(port)
+    _ = tasks.all(
+      () => hang_up_after(port, "hurried", "\n".repeat(1200)),
+      () => hang_up_after(port, "spacious", "    \n".repeat(50_000)),
+      () => stop_sending_and_keep_reading(port),
+    )
   })
 
   with_server(program, port, ["--data", "elsewhere"], () => {
@@ -132,5 +138,25 @@ fn interrupt_the_old_ant(port: net.Port) {
     if ask(leader, "leave", until: "You left").contains(stumped) {
       panic("a late answer was given")
     }
+  }
+}
+
+fn hang_up_after(port: net.Port, name: Str, lines: Str) {
+  (leader, follower) = pair_up(port, name, "with{name}")
+  _ = hear(leader, "in front of a rock.\n")  // To close with anything unread would be a reset.
+  leader.add(lines.bytes)
+  Net.close(leader)
+  _ = tasks.limit_waits(5s, () => hear(follower, "{name} left, so the game is over."))
+  _ = arrive(port, name)
+}
+
+fn stop_sending_and_keep_reading(port: net.Port) {
+  client = arrive(port, "listener")
+  client.add("\n{"who\n".repeat(100)}".bytes)
+  Net.shutdown(client)
+  var heard = ""
+  while client.next() is some(bytes) { heard.add(bytes.utf8_lossy()) }
+  if heard.count(" here:\n") != 100 or heard.contains("!") {
+    panic("the answers weren't all right")
   }
 }
