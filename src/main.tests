@@ -999,10 +999,9 @@ test "a line that's too long ends a connection before the line has ended" {
 
 // ## Hanging up
 
-// Sends the lines without waiting for their answers, closes the connection, and lets five seconds
-// pass.
-fn hang_up_after(name: Str, lines: Str) {
-  _ = write_bytes_until(name, lines, 10ms, _ => true)
+// Sends the lines, reads for a while, closes the connection, and lets five seconds pass.
+fn hang_up_after(name: Str, lines: Str, reading: Duration = 10ms) {
+  _ = write_bytes_until(name, lines, reading, _ => false)
   close(name)
   wait(5s)
 }
@@ -1022,6 +1021,75 @@ test "their follower hears of it within five seconds" {
     pair_up("ann", "bob")
     hang_up_after("ann", "\n".repeat(1200))
     expect hear("bob").starts_with("ann left, so the game is over.")
+  })
+}
+
+type Standing = unnamed | alone | waiting | leading | following | teaching | learning
+
+// Puts Ann there. If she has a partner, it's Bob.
+fn stand(standing: Standing) {
+  match standing {
+    :unnamed => _ = hear("ann")
+    :leading => prepare("ann", "bob", short_rules)
+    :following => prepare("bob", "ann", short_rules)
+    :alone => arrive("ann")
+    :waiting => _ = say("ann", "ann\nlead")
+    :teaching => _ = say("ann", "ann\npractice lead")
+    :learning => _ = say("ann", "ann\npractice follow")
+  }
+}
+
+fn every_kind_of_line() -> List<Text> {
+  for_anyone = ", \t\r,xyzzy,ann,help,who,games,lead 99,follow,practice lead,leave,scores,quit"
+  in_a_game = "map,hint,walk n s,stop,home,tap,go,turn left at moss,erase 1,rules,release,replay"
+  "{for_anyone},{in_a_game}".split(',').map(line => "{line}\n")
+}
+
+fn expect_gone(standing: Standing) {
+  expect not say("eve", "who").contains("  ann\n")
+  expect say("eve", "games").starts_with("Nobody is waiting")
+  if standing is :leading | :following { expect hear("bob").contains("ann left, so the game") }
+}
+
+test "after a flood of any line, from anyone, they're gone five seconds after they hang up" {
+  with_server(() => {
+    standing = each(Standing.all)
+    arrive("eve")
+    stand(standing)
+    hang_up_after("ann", each(every_kind_of_line()).repeat(200))
+    expect_gone(standing)
+  })
+}
+
+// Each is a kind of line, and how many blank lines follow it.
+type Mixture = List<(u8, u8)> where it.size <= 10
+
+test "they're gone as soon after any mixture of lines, whenever they hang up" (
+  standing: Standing,
+  mixture: Mixture,
+  tenths: u8,
+) {
+  kinds = every_kind_of_line()
+  round = mixture.map(((kind, blanks)) => kinds[Int(kind) % kinds.size] + "\n".repeat(blanks))
+  with_server(() => {
+    arrive("eve")
+    stand(standing)
+    hang_up_after("ann", round.join("").repeat(20), reading: 10ms + 100ms * Int(tenths))
+    expect_gone(standing)
+  })
+}
+
+test "they're gone as soon if their lines are waiting for a slow disk" {
+  with_server(() => {
+    arrive("eve")
+    stand(:following)
+
+    // Each of these trips is better than the one before, so each has to be saved.
+    _ = say("ann", "left at acorn if wary\nleft at moss if wary\nleft at twig if wary")
+    set_disk_fault(:slow(each(300ms, 900ms, 3s, 20s)))
+    lines = "{"release\nerase 3\n".repeat(3)}release\n{each("", "\n".repeat(1200))}"
+    hang_up_after("ann", lines, reading: each(10ms, 1500ms))
+    expect_gone(:following)
   })
 }
 
