@@ -19,6 +19,7 @@
 13. A replay never tells of a step, a rule or a mood that wasn't that ant's.
 14. A replay changes nothing: not my rules, a pause, our place or a board.
 15. I'm never dropped for silence while my partner has typed within the hour.
+16. A player who has hung up holds no name, game or place for more than five seconds.
 
 ## Other rules that a player would notice
 - Names run on trust. A name belongs to whoever is connected under it, so anyone can add a trip under a free one.
@@ -41,6 +42,9 @@
 - A line that isn't a command is refused, and the connection stays open. Every refusal begins with `!`.
 - A run has at most 1,000 steps, and a list of players shows the first 50.
 - After a burst of 40 lines, a connection's lines are read at 10 a second, even before it has a name.
+- A client that closes only its sending side, and keeps reading, gets every answer. Lines from one that has closed altogether may be dropped, but a trip that's being saved still counts.
+- A blank line from someone who isn't following gets no answer. While a flood of them is being slowed, it gets `! That's too many blank lines.` twice a second.
+- If a trip takes over a second to save, and the follower has closed their sending side or typed again meanwhile, they get `Still saving that trip...` each second until it's done.
 - A connection is closed after a line of over 1,024 bytes, after an hour's silence (five minutes before it has a name), or when it falls 64 KB behind in reading or blocks the server's writes for a minute.
 - In a game between two people, whatever either types counts as typed by both, from the `follow` that pairs them to the line that ends the game. That includes a refused line, or part of one. Afterwards, each keeps the time that they had left. What a player is sent never counts.
 

@@ -111,6 +111,7 @@ The proof that the follower is told nothing more, in src/privacy.stet, does cove
 - That a map has a route within five rules is checked each time the map is made, and it's proved that no map skips the check. A test plays all 99 to par through the server, and reads each one's board.
 - Pairing, roles, practice, and that each command reaches the right game and each message the right player are tested against a plain model of five players. So is that nobody but a leader is sent a picture of the whole map.
 - That a player is dropped for silence just when neither they nor their partner has typed for an hour is tested against a plain model too.
+- That a player is gone within five seconds of hanging up is tested after floods and mixtures of every kind of line, in every part, and on a slow disk. A client that closes only its sending side is tested over a real socket.
 - The step at which a lone ant is said to leave the leader's route is tested against a plain model, on generated rules and routes.
 - That the old ant leads along the hint's route is tested on all 99 maps. That it's asked about the leader's route and its answer is delivered is tested through the server, and so is the two-second limit, on the slowest route that's known. That other games keep their pace meanwhile was measured by hand.
 - A replay's wording and numbering, and that it's put together from those steps, are tested against a plain model, and against what a follower hears when led the same way. The longest that any rules give, 657 steps on map 12, was found by a search outside this project, and is tested through the server.

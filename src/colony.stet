@@ -1,6 +1,6 @@
 // The state that all connections share: who is here, who plays with whom, and what each has yet to
 // be sent.
-import shared_state { KeyQueue, SharedState, Table, Tx, Visitor }
+import shared_state { KeyQueue, Queue, SharedState, Table, Tx, Visitor }
 import tasks
 import ./atlas { Puzzle }
 import ./command { FollowerMove, LeaderMove, Name, Role, refuse }
@@ -19,7 +19,8 @@ pub data Outbox { text: Text = "", is_last: Bool = false }
 data Player {
   typed_at: MonotonicTime,  // When the player last typed, or their partner at the time did.
   outbox: Outbox = Outbox {},
-  host: Name? = none,  // Whoever started the game that the player is in, which may be the player.
+  host: Name? = none,   // Whoever started the game that the player is in, which may be the player.
+  saving: Int? = none,  // The number of the save that a follower is waiting for.
 }
 
 // A part that has no name is the old ant's, or is waiting for a follower.
@@ -27,11 +28,16 @@ data Pair { game: Game, leader: Name? = none, follower: Name? = none }
 
 fn Pair.members(self) -> List<Name> { [@leader, @follower].filter_map(member => member) }
 
+// The number tells a follower's trip from one that an earlier holder of their name left behind.
+pub data Save { number: Int, finish: Finish }
+
 pub type Colony {
   players: Table<Name, Player> = Table(),
   pairs: Table<Name, Pair> = Table(),    // By the host's name.
   waiting: KeyQueue<Name> = KeyQueue(),  // The leaders who have no follower yet.
   asking: KeyQueue<Name> = KeyQueue(),   // The leaders whose old ant has yet to start thinking.
+  saves: Queue<Save> = Queue(),          // The trips that have yet to be handed to the store.
+  save_count: Int = 0,
 }
 
 fn Colony.visit_tables(edit self, edit visitor: Visitor) {
@@ -39,6 +45,7 @@ fn Colony.visit_tables(edit self, edit visitor: Visitor) {
   @pairs.visit(edit visitor)
   @waiting.visit(edit visitor)
   @asking.visit(edit visitor)
+  @saves.visit(edit visitor)
 }
 
 pub fn new() -> SharedState<Colony> { shared_state.new(Colony {}, Colony.visit_tables) }
@@ -202,18 +209,20 @@ pub fn Colony.play_leader(edit self, edit tx: Tx, name: Name, move: LeaderMove) 
   @tell_pair(edit tx, host, news)
 }
 
-pub fn Colony.play_follower(edit self, edit tx: Tx, name: Name, move: FollowerMove) -> Finish? {
+pub fn Colony.play_follower(edit self, edit tx: Tx, name: Name, move: FollowerMove) {
   host = @host_of(name)
   if not @is_following(name) { refuse("Only the follower can do that.") }
   news = @pairs.at_to_edit(host).game.play_follower(move)
   @tell_pair(edit tx, host, news)
-  Finish { leader: host, follower: name, feat: try news.feat }
-}
+  feat = news.feat else return
+  @save_count += 1
+  @players.at_to_edit(name).saving = @save_count
+  @saves.push_back(Save {
+    number: @save_count,
+    finish: Finish { leader: host, follower: name, feat },
+  })
 
-// Tells the follower, and the leader too unless they left while the trip was being saved.
-pub fn Colony.announce(edit self, edit tx: Tx, finish: Finish, message: Str) {
-  @tell(edit tx, finish.follower, message)
-  if @players.at(finish.follower).host == finish.leader { @tell(edit tx, finish.leader, message) }
+  tx.wake_all(save_added)
 }
 
 pub fn Colony.moving_hosts(self) -> List<Name> {
@@ -230,6 +239,24 @@ pub fn Colony.advance(edit self, edit tx: Tx, host: Name) {
   }
 
   @tell_pair(edit tx, host, news)
+}
+
+// ## Saving trips
+
+pub const save_added = tasks.Notify.new()
+
+pub fn Colony.next_save(edit self) -> Save? { @saves.pop_front() }
+
+pub fn Colony.is_saving(self, name: Name) -> Bool { @players.at(name).saving is not none }
+
+// Tells the follower unless they've hung up, and then the leader too unless they've left.
+pub fn Colony.announce(edit self, edit tx: Tx, save: Save, message: Str) {
+  finish = save.finish
+  edit follower = @players.get_to_edit(finish.follower) else return
+  if follower.saving != save.number { return }
+  follower.saving = none
+  @tell(edit tx, finish.follower, message)
+  if @players.at(finish.follower).host == finish.leader { @tell(edit tx, finish.leader, message) }
 }
 
 // ## The old ant's thinking

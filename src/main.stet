@@ -58,7 +58,7 @@ fn serve(options: Options) {
     connection => talk.handle_connection(edit connection),
     talk.send_goodbye,
     background: () => {
-      _ = tasks.all(() => keep_pace(options.pace), think_for_old_ants)
+      _ = tasks.all(() => keep_pace(options.pace), think_for_old_ants, save_trips)
     },
   )
   if not has_listened { tasks.quit(1) }
@@ -88,6 +88,20 @@ fn think_for_old_ants() {
       // This has no deadline, so it's given up only when the server stops.
       thought = cores.compute(() => question.ponder()) else return
       shared_state.change(Shared, (state, tx) => state.answer(edit tx, host, thought))
+    },
+  )
+}
+
+// A save can't be interrupted, so in a connection's own task, a slow disk would keep a player here
+// after they had hung up.
+fn save_trips() {
+  tasks.workers(
+    () => colony.save_added.wait_for_item(
+      () => shared_state.change(Shared, (state, _) => state.next_save())
+    ),
+    save => {
+      message = scores.record(save.finish)
+      shared_state.change(Shared, (state, tx) => state.announce(edit tx, save, message))
     },
   )
 }

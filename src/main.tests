@@ -1093,6 +1093,69 @@ test "they're gone as soon if their lines are waiting for a slow disk" {
   })
 }
 
+test "a trip counts even if the follower hangs up while it's being saved" {
+  with_server(() => {
+    prepare("ann", "bob", short_rules)
+    set_disk_fault(:slow(20s))
+    hang_up_after("bob", "release\n")
+    expect hear("ann")
+      .ends_with("bob left, so the game is over. Type lead or follow to play again.\n")
+
+    // Whoever takes over the name is neither held up nor told of the place.
+    if each(true, false) {
+      arrive("bob")
+      expect say("bob", "who").starts_with("2 ants here:")
+      wait(1m)
+      expect hear("bob") == ""
+    }
+
+    wait(1m)
+    expect say("ann", "scores") == "Records:\n  Map 1: 13 steps, 2 rules, by ann and bob\n"
+  })
+}
+
+test "a follower who waits for a slow disk hears only the answers, in order" {
+  with_server(() => {
+    prepare("ann", "bob", short_rules)
+    set_disk_fault(:slow(20s))
+    expect say("bob", "release\nscores") == ""
+    wait(1m)
+    expect hear("bob") == """
+      A new ant sets out by the rules alone...
+      {fed_in_13}It never left your leader's route.
+      A new record! ann and bob take place 1 on map 1.
+      Records:
+        Map 1: 13 steps, 2 rules, by ann and bob
+
+      """
+  })
+}
+
+test "a stray Enter is unanswered, however often it comes or whatever it comes among" {
+  with_server(() => {
+    arrive("ann")
+    for _ in 0..100 { expect say("ann", "") == "" }
+    reply = write_bytes_until("ann", "who\n\n".repeat(100), 20s, _ => false)
+    expect reply.bytes() == "1 ant here:\n  ann\n".repeat(100)
+  })
+}
+
+test "a flood of blank lines is refused, and the line after it is answered at the usual pace" {
+  with_server(() => {
+    arrive("ann")
+    since = checkpoint().at
+    reply = write_bytes_until(
+      "ann",
+      "{"\n".repeat(99)}who\n",
+      20s,
+      sofar => sofar.bytes().contains("  ann\n"),
+    )
+    heard = reply.bytes().utf8_lossy()
+    expect heard.starts_with("! ") and 5900 <= checkpoint().at - since <= 6500
+    expect heard.replace("! That's too many blank lines.\n", "") == "1 ant here:\n  ann\n"
+  })
+}
+
 // ## Players who misbehave
 
 test "a flood of lines is slowed, and each is still answered" {

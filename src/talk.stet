@@ -43,15 +43,19 @@ pub fn handle_connection(edit connection: listener.Connection) {
   visit = ask_name(edit connection, edit allowance)
   connection.idle_timeout = forever  // The listener knows nothing of partners.
   tell(visit.name, help.welcome(visit.name))
+  var probe = Probe {}
   loop {
-    line = next_line(edit connection, visit.name) else return
+    line = next_line(edit connection, edit probe, visit.name) else return
+    since = Clock.monotonic()
     wait_for_turn(edit connection, edit allowance)
     next = carry_out(visit.name, line) catch refusal {
       tell(visit.name, "! {refusal.reason}")
-      continue
+      Next.carry_on
     }
 
     if next is :hang_up { return connection.send("Goodbye.\n") }
+    wait_for_save(edit connection, visit.name)
+    probe.busy_time += Clock.monotonic() - since
   }
 }
 
@@ -74,10 +78,10 @@ fn ask_name(edit connection: listener.Connection, edit allowance: Bucket) -> Vis
 }
 
 // Sends the player's messages until a line arrives. Returns none if they've fallen too far behind.
-fn next_line(edit connection: listener.Connection, name: Name) -> Text? {
+fn next_line(edit connection: listener.Connection, edit probe: Probe, name: Name) -> Text? {
   loop {
     outbox = shared_state.change(Shared, (state, _) => state.take_outbox(name))
-    connection.send(outbox.text)
+    probe.send(edit connection, outbox.text)
     if outbox.is_last { return none }
 
     connection.mark_idle()
@@ -151,10 +155,7 @@ fn make_map(number: MapNumber) -> Puzzle {
 }
 
 fn play_follower(name: Name, move: FollowerMove) {
-  finish =
-    shared_state.change(Shared, (state, tx) => state.play_follower(edit tx, name, move)) else return
-  message = scores.record(finish)
-  shared_state.change(Shared, (state, tx) => state.announce(edit tx, finish, message))
+  shared_state.change(Shared, (state, tx) => state.play_follower(edit tx, name, move))
 }
 
 fn tell(name: Name, message: Str) {
@@ -171,4 +172,41 @@ pub fn send_goodbye(socket: net.Conn, reason: listener.EndReason) {
   }
 
   _ = Net.write(socket, message)
+}
+
+// ## Noticing a hang-up
+//
+// A player's close waits behind their lines, and looks just like that of a client that has only
+// finished sending. Nothing but writing tells them apart: the second write to a closed connection
+// fails. So whatever keeps this task busy for long, it has to write something meanwhile.
+
+const max_busy_time = 500ms
+const max_quiet_save = 1s
+
+// What has happened since the last write that was made for that reason. `busy_time` is how long the
+// player's lines have taken, including their waits for a turn.
+data Probe { busy_time: Duration = 0s, has_sent: Bool = false }
+
+fn Probe.send(edit self, edit connection: listener.Connection, text: Str) {
+  connection.send(text)
+  if text != "" { @has_sent = true }
+  if @busy_time < max_busy_time { return }
+
+  // Every other line has an answer.
+  if not @has_sent { connection.send("! That's too many blank lines.\n") }
+  connection.flush()
+  self = Probe {}
+}
+
+// A follower's next line waits until their trip's place has been announced.
+fn wait_for_save(edit connection: listener.Connection, name: Name) {
+  while not colony.output_added(name).wait_until(
+    max_quiet_save,
+    () => shared_state.read(Shared, state => not state.is_saving(name)),
+  ) {
+    if tasks.is_canceled() { fail listener.EndReason.aborted }
+    if Net.peek(connection.socket) is :quiet { continue }  // No close is on its way.
+    connection.send("Still saving that trip...\n")
+    connection.flush()
+  }
 }
