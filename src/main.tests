@@ -667,6 +667,35 @@ test "the old ant thinks afresh about each route, and says where it's stumped" {
   })
 }
 
+// The rules that the old ant writes for this route, in alphabetical order.
+fn rules_written(map: Int, path: Str, steps: Int) -> List<Text> {
+  _ = say("ann", "practice lead {map}")
+  expect say("ann", "walk {path}").contains("On your way.\n")
+  wait(40s)
+  heard = say("ann", "leave")
+  expect heard.contains("It finds the food in {steps} steps!")
+  heard.lines().filter(line => line.contains(". turn ")).map(line => Text(line[5..])).sorted()
+}
+
+test "the old ant writes no if or then where the mood needn't change" {
+  with_server(() => {
+    arrive("ann")
+    expect rules_written(1, "e n2 s6 e8", steps: 17) == ["turn back at twig", "turn left at rock"]
+    expect rules_written(3, "e8 s e2 w2 s4 e5", steps: 22)
+      == ["turn back at clover", "turn left at acorn", "turn right at rock"]
+  })
+}
+
+test "where it needs a mood, it writes just the if and the then that it needs" {
+  with_server(() => {
+    arrive("ann")
+    expect rules_written(1, "e s4 e8", steps: 13)
+      .join(", ")
+      .replace("wary", "keen") is "turn left at rock, turn right at rock if calm then keen"
+        | "turn left at rock if keen, turn right at rock then keen"
+  })
+}
+
 test "a stumped old ant's arrow faces as the pair did before that step" {
   with_server(() => {
     arrive("ann")
