@@ -18,15 +18,17 @@ pub type Answer = rules(Rulebook) | stumped(Int)
 pub spec fn is_right(field: Meadow, route: [Place], answer: Answer) -> Bool {
   match answer {
     // These rules keep to the whole route. No others do in fewer steps, or in as few with fewer
-    // rules.
+    // rules, and each `if` and `then` is needed.
     :rules(book) => any steps: Int {
-      kept_after(field, route, book, steps) == route.size and every rival: Rulebook {
-        every count: Int {
-          if kept_after(field, route, rival, count) == route.size {
-            steps < count or (steps == count and book.rules.size <= rival.rules.size)
+      kept_after(field, route, book, steps) == route.size
+        and needs_every_clause(field, route, book, steps)
+        and every rival: Rulebook {
+          every count: Int {
+            if kept_after(field, route, rival, count) == route.size {
+              steps < count or (steps == count and book.rules.size <= rival.rules.size)
+            }
           }
         }
-      }
     }
 
     // Some rules keep to the steps before this one, and none keep to this one too.
@@ -39,6 +41,17 @@ pub spec fn is_right(field: Meadow, route: [Place], answer: Answer) -> Bool {
           if kept_after(field, route, rival, count) is some(kept) { kept < step }
         }
       }
+  }
+}
+
+// On a route that a pair can walk, no `if` or `then` could be struck out and leave rules that
+// follow it in that many steps. If a rule then replaced another, there would be fewer, which
+// `is_right` rules out too.
+spec fn needs_every_clause(field: Meadow, route: [Place], book: Rulebook, steps: Int) -> Bool {
+  every plainer: Rulebook {
+    if tandem.is_route(field, route) and plainer.is_struck_from(book) {
+      kept_after(field, route, plainer, steps) != route.size
+    }
   }
 }
 

@@ -1,6 +1,6 @@
 import ./atlas { MapNumber }
 import ./command
-import ./helpers { meadow_from }
+import ./helpers { meadow_from, rulebook_from }
 import ./meadow { Heading }
 import ./rulebook { Rule, Trigger }
 import ./tandem { Tandem }
@@ -23,10 +23,29 @@ fn outcome(field: Meadow, route: [Place]) -> Outcome {
     :rules(book) => {
       trip = lone_ant.walk(field, book)
       expect trip.ending is :fed and trip.moves().map(pose => pose.place) == route
+      for plainer in each_with_a_clause_struck(book) {
+        expect badness(follow(field, route, plainer)) > (0, trip.steps(), book.rules.size)
+      }
+
       :follows(trip.steps(), book.rules.size)
     }
     :stumped(step) => :stumped_at(step)
   }
+}
+
+// What a follower gets by typing these rules, but leaving out one `if` or `then`.
+fn each_with_a_clause_struck(book: Rulebook) -> List<Rulebook> {
+  var books = List<Rulebook>()
+  for index, rule in book.rules {
+    for clause in [" if calm", " if keen", " if wary", " then calm", " then keen", " then wary"] {
+      var lines = book.rules.map(each => each.in_words())
+      if not lines[index].contains(clause) { continue }
+      lines[index] = rule.in_words().replace(clause, "")
+      books.push(rulebook_from(lines.map(line => line[..])))
+    }
+  }
+
+  books
 }
 
 fn outcome_on(map: MapNumber, words: Str) -> Outcome {

@@ -60,6 +60,26 @@ pub proof fn each_trigger_takes_a_rule(book: Rulebook, cue: Cue) {
       + book.rules.count(rule => rule.trigger == Trigger { cue, mood: :wary })
 }
 
+// ## Striking out
+
+// Whether this is that rulebook with a single `if` or `then` struck out.
+pub spec fn Rulebook.is_struck_from(self, book: Rulebook) -> Bool {
+  @rules.size == book.rules.size and any i in 0..@rules.size {
+    @rules[i].is_struck_from(book.rules[i])
+      and every j in 0..@rules.size { j == i or @rules[j] == book.rules[j] }
+  }
+}
+
+spec fn Rule.is_struck_from(self, rule: Rule) -> Bool {
+  @turn == rule.turn
+    and @trigger.cue == rule.trigger.cue
+    and if @trigger.mood == rule.trigger.mood {
+      @new_mood is none and rule.new_mood is not none
+    } else {
+      @trigger.mood is none and @new_mood == rule.new_mood
+    }
+}
+
 // ## Swapping the names of keen and wary
 
 pub table Mood.swapped(self) -> Mood {
