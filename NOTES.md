@@ -20,6 +20,7 @@
 14. A replay changes nothing: not my rules, a pause, our place or a board.
 15. I'm never dropped for silence while my partner has typed within the hour.
 16. A player who has hung up holds no name, game or place for more than five seconds.
+17. Every `if` and `then` that the old ant writes is needed.
 
 ## Other rules that a player would notice
 - Names run on trust. A name belongs to whoever is connected under it, so anyone can add a trip under a free one.
@@ -62,7 +63,7 @@
 - A practice game isn't in `games`, can't be joined, and ends on `leave` or a disconnection. The old ant takes no player's name, and isn't in `who`.
 - The old ant leads along the hint's route, from a pause at the nest. Only its follower may type `home`, which returns to that pause, and keeps the rules and any right to release. It's refused during a pause, even that first one.
 - As a follower, the old ant never taps. Each time the pair reaches the food, it thinks afresh about the route just walked from the nest.
-- Of the rules that keep a lone ant to that route, it writes those with the fewest steps, and then the fewest rules. A bump counts as a step, and isn't leaving the route. A route always gives the same rules.
+- Of the rules that keep a lone ant to that route, it writes those with the fewest steps, and then the fewest rules. No `if` or `then` of theirs could be struck out, by itself, to leave rules that follow the route in as few steps. A bump counts as a step, and isn't leaving the route. A route always gives the same rules.
 - If there are none, it's stumped at one more than the most steps of the route that any rules keep to, counting the step on which their ant is lost. The leader is shown the route before that step, with the arrow facing as the pair did before they took it.
 - It answers within two seconds, while other games keep their pace. The answer is dropped if the leader has gone home or left by then.
 - When a practice ant finds the food, `That was practice, so it isn't on the board.` replaces the line about the board.

@@ -73,6 +73,7 @@ The ant leaves the nest calm and facing east. On each step it obeys one rule at 
 **The old ant**
 - It's stumped only when no set of up to five rules takes a lone ant along the route to the food. No such rules keep to the route as far as the step that stumps it.
 - When it writes rules, no others follow the route in fewer steps, or in as few with fewer rules. Its thinking always ends.
+- Strike any one `if` or `then` out of its rules, and they no longer follow the route in as few steps.
 - Its own rules follow the route to the food, or up to the step that stumps it. That's checked with a real lone ant on every call, and it's proved that no answer skips the check.
 - Its leader gets an answer only about the map and route just walked, and only while the pair is still at the food. That an answer comes, and just once, is only tested.
 - Its follower's `home` returns to a pause at the nest, and is refused exactly during a pause. No other follower's `home` is heeded. What's said of the pair above, and of the follower below, holds in practice too.

@@ -2,6 +2,7 @@
 import ./lone_ant { Ant, ant_after }
 import ./meadow { Meadow, Place }
 import ./rulebook { Mood, Rulebook }
+import ./tandem
 
 // How many steps of the route a lone ant has kept to after `steps` of its own, which include its
 // bumps. It's none if the ant has strayed, or if its trip was over before then.
@@ -28,13 +29,21 @@ pub spec fn is_lost_at(field: Meadow, book: Rulebook, steps: Int) -> Bool {
 // Sends out a real lone ant, to see whether it has kept to that many steps of the route by then.
 pub fn keeps_to(field: Meadow, route: [Place], book: Rulebook, steps: Size, count: Size) -> Bool {
   claim if result { kept_after(field, route, book, steps) == count }
+  claim if tandem.is_route(field, route) and kept_after(field, route, book, steps) == count {
+    result
+  }
 
   trip = lone_ant.walk(field, book)
-  if steps > trip.steps() { return false }
+  if steps > trip.steps() {
+    proof it_kept_before(field, route, book, trip.steps() + 1, steps)
+    return false
+  }
+
   var kept = 0
   for done in 0..steps {
     invariant kept_after(field, route, book, done) == kept
 
+    proof it_kept_before(field, route, book, done + 1, steps)
     if kept == route.size { return false }
     if trip.is_wasted(done + 1) { continue }
     if trip.trail[done + 1].pose.place != route[kept] { return false }

@@ -78,7 +78,32 @@ pub fn think(field: Meadow, route: [Place]) -> Answer {
     keen_first_is_enough(field, route, rival, count, best)
   }
 
-  if best.kept == route.size { :rules(book) } else { :stumped(best.kept + 1) }
+  if best.kept < route.size { return :stumped(best.kept + 1) }
+  :rules(without_needless_clauses(field, route, book, best.steps))
+}
+
+// Striking out one `if` or `then` can make another needless, so this looks afresh after each.
+fn without_needless_clauses(
+  field: Meadow,
+  route: [Place],
+  book: Rulebook,
+  steps: Size,
+) -> Rulebook {
+  proved require kept_after(field, route, book, steps) == route.size
+  claim kept_after(field, route, result, steps) == route.size
+  claim result.rules.size == book.rules.size and needs_every_clause(field, route, result, steps)
+  claim terminates
+
+  var plainest = book
+  loop {
+    invariant kept_after(field, route, plainest, steps) == route.size
+    invariant plainest.rules.size == book.rules.size
+    decreases plainest.clause_count()
+
+    plainest = plainest.with_one_clause_struck()
+        .first_where(each => keeping.keeps_to(field, route, each, steps, route.size))
+      else return plainest
+  }
 }
 
 // Whether an ant that's released by these rules ends at the food, by just the route's squares.

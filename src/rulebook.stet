@@ -161,6 +161,43 @@ pub fn Rulebook.erase(edit self, number: Int) -> Bool {
   true
 }
 
+// Each rulebook that's left when a single `if` or `then` is struck out of this one.
+pub fn Rulebook.with_one_clause_struck(self) -> List<Rulebook> {
+  claim every plainer: Rulebook { result.has(plainer) == plainer.is_struck_from(self) }
+
+  var books = List<Rulebook>()
+  for index, rule in @rules {
+    invariant every plainer in books { plainer.is_struck_from(self) }
+    invariant every plainer: Rulebook {
+      every done in 0..index {
+        if plainer.is_struck_at(self, done) { books.has(plainer) }
+      }
+    }
+
+    if rule.new_mood is not none {
+      books.push(@with_rule_at(index, Rule { ..rule, new_mood: none }))
+    }
+
+    // There can be only one rule for each trigger.
+    trigger = Trigger { cue: rule.trigger.cue }
+    if @rules.all(other => other.trigger != trigger) {
+      books.push(@with_rule_at(index, Rule { ..rule, trigger }))
+    }
+  }
+
+  books
+}
+
+fn Rulebook.with_rule_at(self, index: Int, rule: Rule) -> Rulebook {
+  proved require 0 <= index < @rules.size
+  proved require rule.trigger == @rules[index].trigger
+    or @rules.all(other => other.trigger != rule.trigger)
+
+  var rules = @rules
+  rules[index] = rule
+  Rulebook { rules }
+}
+
 // ## Rules in words
 
 // Reads words such as "turn left at moss if calm then keen".

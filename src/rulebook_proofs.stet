@@ -64,10 +64,17 @@ pub proof fn each_trigger_takes_a_rule(book: Rulebook, cue: Cue) {
 
 // Whether this is that rulebook with a single `if` or `then` struck out.
 pub spec fn Rulebook.is_struck_from(self, book: Rulebook) -> Bool {
-  @rules.size == book.rules.size and any i in 0..@rules.size {
-    @rules[i].is_struck_from(book.rules[i])
-      and every j in 0..@rules.size { j == i or @rules[j] == book.rules[j] }
-  }
+  any index in 0..book.rules.size { @is_struck_at(book, index) }
+}
+
+spec fn Rulebook.is_struck_at(self, book: Rulebook, index: Int) -> Bool {
+  0 <= index < @rules.size == book.rules.size
+    and @rules[index].is_struck_from(book.rules[index])
+    and every i in 0..@rules.size { i == index or @rules[i] == book.rules[i] }
+}
+
+pub spec fn Rulebook.clause_count(self) -> Int {
+  @rules.sum(rule => Int(rule.trigger.mood is not none) + Int(rule.new_mood is not none))
 }
 
 spec fn Rule.is_struck_from(self, rule: Rule) -> Bool {
