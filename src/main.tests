@@ -34,6 +34,24 @@ test "a name is held until its connection ends" {
   })
 }
 
+test "help and quit at the name prompt do as they say" {
+  with_server(() => {
+    arrive("ann")
+    listed = say("ann", "help")
+    for other in ["first", "second"] { expect hear(other).ends_with("What's your name?\n") }
+    for line in ["help", " HELP ", "?"] {
+      expect say("first", line) == "{listed}What's your name?\n"
+    }
+
+    expect say("ann", "who") == "1 ant here:\n  ann\n"
+    expect say("first", "helper").starts_with("Welcome, helper.")
+
+    reply = write_bytes("second", "Quit\n", 1s)
+    expect reply.bytes() == "Goodbye.\n" and reply.is_closed()
+    arrive("lead")
+  })
+}
+
 test "of several players who ask for a name at once, one gets it" {
   with_server(() => {
     replies = simulate(only: [], () => tasks.map_index(3, i => say("client-{i}", "ann")))
