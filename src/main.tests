@@ -52,6 +52,34 @@ test "help and quit at the name prompt do as they say" {
   })
 }
 
+// Returns the answer to a line, and whether the connection was then closed.
+fn answer_to(connection: Str, line: Str) -> (Text, Bool) {
+  reply = write_bytes(connection, "{line}\n", 1s)
+  (reply.bytes().utf8_lossy(), reply.is_closed())
+}
+
+test "whatever gets a player help or a goodbye does so before a name too, and other words are names" {
+  with_server(() => {
+    word = each(every_kind_of_line() + ["?\n", "helper\n", "quit2\n", "help me\n", "??\n"]).trim()
+    line = each<Text>(word, " {word.upper_ascii()}\t\r")
+    arrive("player")
+    listed = say("player", "help")
+    (answer, is_closed) = answer_to("player", line)
+
+    _ = hear("newcomer")
+    greeted = answer_to("newcomer", line)
+    if is_closed {
+      expect greeted == (answer, true)
+    } else if answer == listed {
+      expect greeted == ("{listed}What's your name?\n", false)
+    } else if word != "" and word.bytes.all(byte => byte.is_letter() or byte.is_digit()) {
+      expect greeted.0.starts_with("Welcome, {word}.")
+    } else {
+      expect greeted == ("! A name is 1 to 16 letters or digits. Try another.\n", false)
+    }
+  })
+}
+
 test "of several players who ask for a name at once, one gets it" {
   with_server(() => {
     replies = simulate(only: [], () => tasks.map_index(3, i => say("client-{i}", "ann")))
