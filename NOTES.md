@@ -27,7 +27,8 @@
 - A follower may have seen the map before, by leading it or from a second connection.
 - Every tap is granted, even at the food, for as long as the follower likes. A leader who tires of waiting can leave.
 - There are five rules and three moods.
-- A name is 1 to 16 letters or digits, and is lower-cased. At the prompt for one, even `help` or `quit` is taken as a name. Commands ignore case too.
+- A name is 1 to 16 letters or digits, and is lower-cased. Commands ignore case too.
+- At the prompt for a name, `quit` says goodbye, and `help` or `?` lists the commands and asks again. Any other command's word is taken as a name. A board may still show a player called help or quit.
 - Partners can't chat: the path is all that a leader can say.
 - A leader may walk any path that avoids rocks, even one that no rules could follow. A path that hits a rock is refused whole, and one that crosses the food ends there.
 - The meadow's edge counts as rock. A lone ant's step into a rock goes nowhere, but counts.

@@ -12,9 +12,11 @@ pub const banner = """
   only what's near. Then the follower boils the trip down to {rulebook.allowance} rules, and a new
   ant tries it by those alone. The shortest trip wins.
 
-  What's your name?
+  {name_prompt}
 
   """
+
+pub const name_prompt = "What's your name?"
 
 pub fn welcome(name: Str) -> Text {
   "Welcome, {name}. Type lead to start a game, follow to join one, or help. {practice_tip}"

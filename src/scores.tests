@@ -36,3 +36,11 @@ test "a saved board changes only by entering one trip" {
   expect not may_save([first, second], [first, entry(2, 21)])
   expect not may_save([first], [better, first, second])
 }
+
+// Earlier versions took these as names, and may have saved them.
+test "players called help and quit stay on their board" {
+  var saved = Scores {}
+  earlier = Entry { leader: "help", follower: "quit", score: Score { steps: 13, rules: 2 } }
+  saved.boards.put(1, board_with([earlier, entry(1, 20)]))
+  expect saved.board_in_words(1).contains("\n  1. 13 steps, 2 rules, by help and quit\n")
+}

@@ -8,12 +8,13 @@ import tasks
 import server/listener
 import ./atlas { MapNumber, Puzzle }
 import ./colony { Shared }
-import ./command { FollowerMove, Name, refuse }
+import ./command { Command, FollowerMove, Name, refuse }
 import ./game { Game }
 import ./help
 import ./scores { database }
 
 const max_line_size = 1024
+const goodbye = "Goodbye.\n"
 
 // A player is dropped once neither they nor their partner has typed for this long.
 const player_idle_timeout = 1h
@@ -40,7 +41,7 @@ fn depart(name: Name) {
 pub fn handle_connection(edit connection: listener.Connection) {
   connection.send(help.banner)
   var allowance = Bucket.full(line_rate, Clock.monotonic())
-  visit = ask_name(edit connection, edit allowance)
+  visit = ask_name(edit connection, edit allowance) else return connection.send(goodbye)
   connection.idle_timeout = forever  // The listener knows nothing of partners.
   tell(visit.name, help.welcome(visit.name))
   var probe = Probe {}
@@ -53,17 +54,27 @@ pub fn handle_connection(edit connection: listener.Connection) {
       Next.carry_on
     }
 
-    if next is :hang_up { return connection.send("Goodbye.\n") }
+    if next is :hang_up { return connection.send(goodbye) }
     wait_for_save(edit connection, visit.name)
     probe.busy_time += Clock.monotonic() - since
   }
 }
 
-fn ask_name(edit connection: listener.Connection, edit allowance: Bucket) -> Visit {
+// Returns none if the player quits.
+fn ask_name(edit connection: listener.Connection, edit allowance: Bucket) -> Visit? {
   loop {
     connection.mark_idle()
     line = connection.read_line(max_line_size).utf8_lossy()
     wait_for_turn(edit connection, edit allowance)
+
+    // Any other command's word is free to be a name.
+    asked: Command? = command.parse(line) catch _ { none }
+    if asked == :quit { return none }
+    if asked == :help {
+      connection.send("{help.commands}\n{help.name_prompt}\n")
+      continue
+    }
+
     name = command.parse_name(line) else {
       connection.send("! A name is 1 to {command.max_name_size} letters or digits. Try another.\n")
       continue
