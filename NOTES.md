@@ -1,7 +1,7 @@
 # Notes
 
 ## Open questions
-- May a replay describe ground that was never near the follower? Its ticket asks for every step, but a stray ant's steps would show the follower far parts of the map, against rules 4 and 12. Those rules are kept, so such a replay is cut short, as "In a replay" says. None of the ticket's cases is affected.
+None.
 
 ## What must always hold
 1. The lone ant uses only my written rules and what it can sense.
@@ -9,7 +9,7 @@
 3. My ant is declared lost only when its place, heading and memory all repeat. One that would have found the food is never called lost, and every walk ends.
 4. As the follower, I'm shown only what's near me.
 5. Once I tap, we stay where we are until I say go.
-6. A trip is ranked by the steps that the lone ant really took, and a place on a board is lost only to a better trip, never to a worse one or a restart.
+6. A trip is ranked by the steps that the lone ant really took, and a place on a board is lost only to a better trip, never to a worse one or a restart. That takes the saved files to be whole, as README.md's limits say.
 7. A board shows only trips that were earned on its map, and tied pairs keep their order.
 8. We walk from the nest one square at a time and never onto a rock, and I can release an ant only once we've reached the food.
 9. Only I change my rules, and a rule that I erase is never obeyed.
@@ -23,7 +23,7 @@
 17. Every `if` and `then` that the old ant writes is needed.
 
 ## Other rules that a player would notice
-- Names run on trust. A name belongs to whoever is connected under it, so anyone can add a trip under a free one.
+- Names run on trust. A name belongs to whoever is connected under it, so anyone can add a trip under a free one, and one person can fill a board.
 - A follower may have seen the map before, by leading it or from a second connection.
 - Every tap is granted, even at the food, for as long as the follower likes. A leader who tires of waiting can leave.
 - There are five rules and three moods.
@@ -66,5 +66,5 @@
 - As a follower, the old ant never taps. Each time the pair reaches the food, it thinks afresh about the route just walked from the nest.
 - Of the rules that keep a lone ant to that route, it writes those with the fewest steps, and then the fewest rules. No `if` or `then` of theirs could be struck out, by itself, to leave rules that follow the route in as few steps. A bump counts as a step, and isn't leaving the route. A route always gives the same rules.
 - If there are none, it's stumped at one more than the most steps of the route that any rules keep to, counting the step on which their ant is lost. The leader is shown the route before that step, with the arrow facing as the pair did before they took it.
-- It answers within two seconds, while other games keep their pace. The answer is dropped if the leader has gone home or left by then.
+- It answers within two seconds, up to the load that README.md gives, while other games keep their pace. The answer is dropped if the leader has gone home or left by then.
 - When a practice ant finds the food, `That was practice, so it isn't on the board.` replaces the line about the board.

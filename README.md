@@ -47,15 +47,23 @@ A follower is shown only what has been near them, so if the ant strays beyond th
 The server plays the other part, as "the old ant". Practice is never scored.
 
 - `practice follow [MAP]` has it lead you along the hint's route. Type `go` to set off, and `home` to be led again.
-- `practice lead [MAP]` has it follow you. At the food, it writes the best rules that keep to your route, and releases an ant. If no five rules can, it shows you the step that stumps it, and `home` lets you try another route.
+- `practice lead [MAP]` has it follow you. At the food, it writes the best rules that keep to your route, with no needless `if` or `then`, and releases an ant. If no five rules can, it shows you the step that stumps it, and `home` lets you try another route.
 
-The slowest route that's been found takes it 0.2 seconds to think about. It thinks about one route at a time on each core, so on four cores it takes some 30 such routes at once to delay an answer past two seconds.
+The slowest route that's been found takes it 0.2 seconds to think about, and it thinks about one route at a time on each core.
 
 ## The lone ant's rules
 
 A rule is `turn left`, `turn right`, `turn back` or `go straight`, then `at` a landmark underfoot (acorn, clover, moss, petal or twig) or a `rock` just ahead. `if MOOD` limits it to one mood, and `then MOOD` changes the mood.
 
 The ant leaves the nest calm and facing east. On each step it obeys one rule at most, and then moves forward if it can. A landmark's rule beats a rock's, and then a rule with an `if` beats one without. Fewer steps win, then fewer rules, then whoever was first.
+
+## Limits
+
+- A replay never describes ground that wasn't in the follower's view, so it may be cut short.
+- Names run on trust, so one person can fill a board.
+- A crash alone loses no announced place, but if the saved files are cut short after a crash, the server may start with only the places that are left.
+- The old ant answers within two seconds only up to a load of some 30 of its slowest routes at once, on four cores.
+- A player is dropped after an hour in which neither they nor their partner has typed.
 
 ## What's proved
 
@@ -116,4 +124,4 @@ The proof that the follower is told nothing more, in src/privacy.stet, does cove
 - The step at which a lone ant is said to leave the leader's route is tested against a plain model, on generated rules and routes.
 - That the old ant leads along the hint's route is tested on all 99 maps. That it's asked about the leader's route and its answer is delivered is tested through the server, and so is the two-second limit, on the slowest route that's known. That other games keep their pace meanwhile was measured by hand.
 - A replay's wording and numbering, and that it's put together from those steps, are tested against a plain model, and against what a follower hears when led the same way. The longest that any rules give, 657 steps on map 12, was found by a search outside this project, and is tested through the server.
-- The rest is only tested: reading commands and rules, the wording and pictures, that the pair steps on each beat, that an earned score is passed on to be saved under the right names, that a map never changes, the limits on connections, and that an announced place survives a crash or a power failure.
+- The rest is only tested: reading names, commands and rules, the wording and pictures, that the pair steps on each beat, that an earned score is passed on to be saved under the right names, that a map never changes, the limits on connections, and that an announced place survives a crash or a power failure.

@@ -40,3 +40,7 @@ Three slips were put into a throwaway copy, and `stet prove` still passed all 20
 Question 3 above has now been seen. The follower released an ant every 20 seconds, and after an hour the silent leader was dropped, which ended the game. There's one new question.
 
 6. **Should a player who has hung up stay until all their lines have been read?** Lines are read at 10 a second, and a blank one from anyone but a follower gets no answer, so the server doesn't notice that they've gone. Ann typed `lead 1`, sent 1,200 blank lines and closed her connection. For two minutes she was still in `games`, her name was refused to a new connection, and a follower could join her and wait. On a server limited to 80 connections, 80 clients each sent a name and 50,000 blank lines, and hung up. Newcomers still got "The nest is full" 31 minutes later, when the trial ended. It isn't counted as a bug, since it follows from the pace in NOTES.md, takes odd input, and staying connected would hold a place too.
+
+## 2027-01-09, the owner's answers
+
+All six questions above are closed. Questions 1, 2, 4 and 5 are settled as built, and README.md gives each as a limit. Questions 3 and 6 were faults, and are mended: see rules 15 and 16 in NOTES.md.
