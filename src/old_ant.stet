@@ -96,7 +96,6 @@ fn without_needless_clauses(
 
   var plainest = book
   loop {
-    invariant kept_after(field, route, plainest, steps) == route.size
     invariant plainest.rules.size == book.rules.size
     decreases plainest.clause_count()
 

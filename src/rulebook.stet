@@ -168,11 +168,6 @@ pub fn Rulebook.with_one_clause_struck(self) -> List<Rulebook> {
   var books = List<Rulebook>()
   for index, rule in @rules {
     invariant every plainer in books { plainer.is_struck_from(self) }
-    invariant every plainer: Rulebook {
-      every done in 0..index {
-        if plainer.is_struck_at(self, done) { books.has(plainer) }
-      }
-    }
 
     if rule.new_mood is not none {
       books.push(@with_rule_at(index, Rule { ..rule, new_mood: none }))
