@@ -62,7 +62,7 @@ The ant leaves the nest calm and facing east. On each step it obeys one rule at 
 - A replay never describes ground that wasn't in the follower's view, so it may be cut short.
 - Names run on trust, so one person can fill a board.
 - A crash alone loses no announced place, but if the saved files are cut short after a crash, the server may start with only the places that are left.
-- The old ant answers within two seconds only up to a load of some 30 of its slowest routes at once, on four cores.
+- The old ant answers within two seconds only up to a load of some 30 of its slowest routes at once, on four cores that take 0.2 seconds over each.
 - A player is dropped after an hour in which neither they nor their partner has typed.
 
 ## What's proved
