@@ -1,24 +1,14 @@
 // These tests run the real main on a simulated network and clock.
 import tasks
 import server/scenarios {
-  checkpoint, close, power_loss, send_sigterm, set_disk_fault, start, wait, write_bytes,
-  write_bytes_until,
+  checkpoint, close, send_sigterm, set_disk_fault, wait, write_bytes, write_bytes_until,
+}
+import ./scenes/helpers {
+  arrive, cut_power_and_restart, every_kind_of_line, hear, lead_to_food, pair_up, prepare, say,
+  short_rules, shows_far_squares, step_lines, with_server,
 }
 
 with scenarios
-
-fn with_server(scenario: fn()) {
-  scenarios.run(main, settings: ["--listen", "127.0.0.1:8090"], scenario)
-}
-
-// Sends a line on the named connection, which stays open, and returns what arrives.
-fn say(connection: Str, line: Str) -> Text {
-  write_bytes(connection, "{line}\n", 200ms).bytes().utf8_lossy()
-}
-
-fn hear(connection: Str) -> Text { write_bytes(connection, "", 200ms).bytes().utf8_lossy() }
-
-fn arrive(name: Str) { expect say(name, name).contains("Welcome, {name}.") }
 
 test "a name is held until its connection ends" {
   with_server(() => {
@@ -129,13 +119,6 @@ test "a shutdown doesn't wait for an idle player" {
 
 // ## Pairing up
 
-fn pair_up(leader: Str, follower: Str) {
-  for name in [leader, follower] { arrive(name) }
-  expect say(leader, "lead 1").starts_with("Map 1. Par is 17 steps.")
-  expect say(follower, "follow {leader}").starts_with("You follow {leader} on map 1.")
-  expect hear(leader).starts_with("{follower} is right behind you.")
-}
-
 const practice_tip = "To play alone, type practice follow or practice lead.\n"
 
 test "someone who is alone is told about practice" {
@@ -202,8 +185,6 @@ test "of several players who follow one leader at once, one gets the place" {
 
 // ## The tandem run
 
-fn steps_in(heard: Str) -> Int { heard.lines().count(line => line.starts_with("Step ")) }
-
 test "a pair takes a step on each beat, and stops at the end of the path" {
   with_server(() => {
     pair_up("ann", "bob")
@@ -233,7 +214,7 @@ test "a tap holds the pair until the follower says go" {
     _ = say("ann", "walk e s4 e8")
     wait(5s)
     before = say("bob", each("tap", ""))
-    expect before.ends_with("Type go when you're ready.\n") and 0 < steps_in(before) < 13
+    expect before.ends_with("Type go when you're ready.\n") and 0 < step_lines(before).size < 13
     expect hear("ann").starts_with("Tap tap!")
 
     expect say("ann", "go") == "! Only the follower can do that.\n"
@@ -243,7 +224,7 @@ test "a tap holds the pair until the follower says go" {
 
     resumed = say("bob", "go")
     wait(20s)
-    expect steps_in(before + resumed + hear("bob")) == 13
+    expect step_lines(before + resumed + hear("bob")).size == 13
   })
 }
 
@@ -286,15 +267,6 @@ test "a leader can stop short, and start again from the nest" {
 }
 
 // ## Going alone
-
-fn lead_to_food(leader: Str, follower: Str) {
-  _ = say(leader, "walk e s4 e8")
-  wait(21s)
-  expect hear(follower).contains("Food!") and hear(leader).contains("You reach the food")
-}
-
-// These take 13 steps on map 1.
-const short_rules = "turn right at rock if calm then keen\nturn left at rock if keen"
 
 test "a follower is led to the food, mends its rules, and gets a lone ant there" {
   with_server(() => {
@@ -390,13 +362,6 @@ test "the lone ant no longer obeys a rule that was erased" {
 
 // ## Scores
 
-// Gets a pair as far as having rules to release.
-fn prepare(leader: Str, follower: Str, written: Str) {
-  pair_up(leader, follower)
-  lead_to_food(leader, follower)
-  _ = say(follower, written)
-}
-
 test "pairs are ranked by the lone ant's trip, and the board survives a power failure" {
   with_server(() => {
     prepare("ann", "bob", "turn right at rock")
@@ -409,8 +374,7 @@ test "pairs are ranked by the lone ant's trip, and the board survives a power fa
     expect say("bob", "release").ends_with("ann and bob stay at place 2 on map 1.\n")
     expect say("bob", "erase 1\nrelease").ends_with("It left your leader's route at step 2.\n")
 
-    power_loss()
-    start([])
+    cut_power_and_restart()
     arrive("eve")
     expect say("eve", "scores 1") == """
       Shortest trips on map 1:
@@ -436,8 +400,7 @@ test "each trip goes on the board of its own map, while other pairs play other m
     expect on_1.ends_with("A new record! ann and bob take place 1 on map 1.\n")
     expect on_2.ends_with("A new record! cy and di take place 1 on map 2.\n")
 
-    power_loss()
-    start([])
+    cut_power_and_restart()
     arrive("eve")
     expect say("eve", "scores 1")
       == "Shortest trips on map 1:\n  1. 13 steps, 2 rules, by ann and bob\n"
@@ -453,7 +416,7 @@ test "each trip goes on the board of its own map, while other pairs play other m
 }
 
 test "every map can be led, solved and ranked, and all 99 boards survive a power failure" {
-  scenarios.run(main, settings: ["--listen", "127.0.0.1:8090", "--pace", "20ms"], () => {
+  with_server(pace: 20ms, () => {
     for name in ["ann", "bob"] { arrive(name) }
     var records = List<Text>()
     for number in 1..=99 {
@@ -468,8 +431,7 @@ test "every map can be led, solved and ranked, and all 99 boards survive a power
       records.push("{puzzle.par()} steps, {puzzle.solution.rules.size} rules, by ann and bob\n")
     }
 
-    power_loss()
-    start([])
+    cut_power_and_restart()
     arrive("eve")
     for index, record in records {
       expect say("eve", "scores {index + 1}") == "Shortest trips on map {index + 1}:\n  1. {record}"
@@ -528,8 +490,7 @@ test "whatever fails while a better trip is saved, the earlier places are kept" 
     prepare("cy", "di", short_rules)
     reply = simulate(() => say("di", "release"))
 
-    power_loss()
-    start([])
+    cut_power_and_restart()
     arrive("eve")
     ranks = say("eve", "scores 1").trim_prefix("Shortest trips on map 1:\n").trim_end()
     was_saved =
@@ -577,7 +538,7 @@ test "the old ant leads as a human does along the hint's route, and the trip isn
     resumed = say("ann", "go")
     wait(30s)
     expect resumed + hear("ann") == "You're ready to go on.\n{with_a_human}"
-    expect steps_in(with_a_human) == 17
+    expect step_lines(with_a_human).size == 17
 
     expect say("ann", "release").ends_with("It left your leader's route at step 2.\n")
     _ = say("ann", "turn left at rock\nturn back at twig")
@@ -589,8 +550,7 @@ test "the old ant leads as a human does along the hint's route, and the trip isn
       """
     expect say("ann", "scores 1") == "No lone ant has found the food on map 1 yet.\n"
 
-    power_loss()
-    start([])
+    cut_power_and_restart()
     arrive("eve")
     expect say("eve", "scores 1") == "No lone ant has found the food on map 1 yet.\n"
   })
@@ -613,7 +573,7 @@ test "a tap holds the old ant until go, and its follower can't see the map or st
     resumed = say("ann", "go")
     wait(30s)
     rest = resumed + hear("ann")
-    expect rest.starts_with("You're ready to go on.\nStep 4: ") and steps_in(rest) == 14
+    expect rest.starts_with("You're ready to go on.\nStep 4: ") and step_lines(rest).size == 14
   })
 }
 
@@ -643,7 +603,7 @@ test "the old ant's follower can go home to be led again, but not during a pause
     resumed = say("ann", "go")
     wait(30s)
     again = resumed + hear("ann")
-    expect again.starts_with("You're ready to go on.\nStep 1: ") and steps_in(again) == 17
+    expect again.starts_with("You're ready to go on.\nStep 1: ") and step_lines(again).size == 17
   })
 }
 
@@ -806,10 +766,6 @@ test "leaders who reach the food on the same beat each hear about their own rout
 
 // ## Replays
 
-fn step_lines(heard: Str) -> List<Text> {
-  heard.lines().filter(line => line.starts_with("Step ")).map(line => Text(line))
-}
-
 // Returns the step lines that Bob hears as Ann leads him to the food.
 fn walk_with_bob(path: Str) -> List<Text> {
   _ = say("ann", "walk {path}")
@@ -967,7 +923,7 @@ test "a replay is the same on the move, whatever the leader does at once, and lo
     midway = say("bob", "replay")
     wait(30s)
     whole = heard + midway + hear("bob")
-    expect whole.count(retold) == 2 and steps_in(whole.replace(retold, "")) == 13
+    expect whole.count(retold) == 2 and step_lines(whole.replace(retold, "")).size == 13
   })
 }
 
@@ -1112,12 +1068,6 @@ fn stand(standing: Standing) {
     :teaching => _ = say("ann", "ann\npractice lead")
     :learning => _ = say("ann", "ann\npractice follow")
   }
-}
-
-fn every_kind_of_line() -> List<Text> {
-  for_anyone = ", \t\r,xyzzy,ann,help,who,games,lead 99,follow,practice lead,leave,scores,quit"
-  in_a_game = "map,hint,walk n s,stop,home,tap,go,turn left at moss,erase 1,rules,release,replay"
-  "{for_anyone},{in_a_game}".split(',').map(line => "{line}\n")
 }
 
 fn expect_gone(standing: Standing) {
@@ -1523,11 +1473,6 @@ fn Model.beat(edit self) -> Told {
   told
 }
 
-// Whether there's a picture that's wider than the five squares that a follower can see.
-fn shows_far_squares(heard: Str) -> Bool {
-  heard.lines().any(line => line.words().count() > 5 and line.words().all(word => word.size == 1))
-}
-
 // Has it happen on both the server and the model, and compares what every player hears.
 fn Model.compare(edit self, happening: Happening) {
   var heard = List.filled(Player.all.size, Text(""))
@@ -1565,7 +1510,7 @@ test "each player hears of their own game alone, and only leaders see a map" (
   happenings: Happenings,
 ) {
   // The commands take under a minute in all, so the pairs step only when the test waits for a beat.
-  scenarios.run(main, settings: ["--listen", "127.0.0.1:8090", "--pace", "1m"], () => {
+  with_server(pace: 1m, () => {
     for player in Player.all { arrive(player.name) }
     two_pairs_set_off: List<Happening> = [
       :act(:ann, :lead),
@@ -1581,7 +1526,7 @@ test "each player hears of their own game alone, and only leaders see a map" (
 }
 
 test "the same holds when some of them are practicing" (happenings: Happenings) {
-  scenarios.run(main, settings: ["--listen", "127.0.0.1:8090", "--pace", "1m"], () => {
+  with_server(pace: 1m, () => {
     for player in Player.all { arrive(player.name) }
     two_practice: List<Happening> = [
       :act(:ann, :practice_leading),
@@ -1655,7 +1600,7 @@ fn Silences.hear(edit self, player: Player, typing: Typing) {
 test "a player is dropped just when neither they nor a partner has typed for an hour" (
   spells: Spells,
 ) {
-  scenarios.run(main, settings: ["--listen", "127.0.0.1:8090", "--pace", "1h"], () => {
+  with_server(pace: 1h, () => {
     for player in Player.all { arrive(player.name) }
     one_of_each_kind: List<(Sevens, Player, Typing)> = [
       (0, :ann, :act(:lead)),
