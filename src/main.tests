@@ -5,7 +5,7 @@ import server/scenarios {
 }
 import ./scenes/helpers {
   arrive, cut_power_and_restart, every_kind_of_line, hear, lead_to_food, pair_up, prepare, say,
-  short_rules, shows_far_squares, step_lines, with_server,
+  short_rules, shows_far_squares, step_lines, walk, with_server,
 }
 
 with scenarios
@@ -272,7 +272,7 @@ test "a follower is led to the food, mends its rules, and gets a lone ant there"
   with_server(() => {
     pair_up("ann", "bob")
     expect say("bob", "release") == "! Your leader has to show you the food first.\n"
-    lead_to_food("ann", "bob")
+    _ = lead_to_food("ann", "bob")
     expect say("bob", "release") == """
       A new ant sets out by the rules alone...
       It's lost in a loop: step 2 has the same place, heading and mood as step 1.
@@ -609,13 +609,6 @@ test "the old ant's follower can go home to be led again, but not during a pause
 
 // ## Leading the old ant
 
-// Returns what the leader hears once the pair has set off.
-fn lead_old_ant(name: Str, path: Str) -> Text {
-  expect say(name, "walk {path}").contains("On your way.\n")
-  wait(30s)
-  hear(name)
-}
-
 test "the old ant writes rules that a human pair can type, and only theirs are ranked" {
   with_server(() => {
     arrive("eve")
@@ -628,7 +621,7 @@ test "the old ant writes rules that a human pair can type, and only theirs are r
 
     expect say("eve", "") == "" and say("eve", "hint").contains("walk e1 n2 s6 e8")
 
-    heard = lead_old_ant("eve", "e s4 e8")
+    heard = walk("eve", "e s4 e8")
     lines = heard.lines()
     expect lines[0].starts_with("You reach the food in 13 steps.") and lines[1] == "Rules (2 of 5):"
     expect heard.contains("It finds the food in 13 steps!") and heard.ends_with(unranked)
@@ -651,17 +644,17 @@ test "the old ant thinks afresh about each route, and says where it's stumped" {
   with_server(() => {
     arrive("ann")
     _ = say("ann", "practice lead")
-    first = lead_old_ant("ann", "s4 e9")
+    first = walk("ann", "s4 e9")
     expect first.contains(stumped(1)) and first.contains("\n  # > . # ") and not first.contains("*")
     expect first.ends_with("To try another route, type home.\n") and not first.contains("Rules")
 
     _ = say("ann", "home")
-    second = lead_old_ant("ann", "e s e7 s3 e")
+    second = walk("ann", "e s e7 s3 e")
     expect second.contains(stumped(3))
     expect second.contains("\n  # N * # ") and second.contains("\n  # . v . ")
 
     _ = say("ann", "home")
-    third = lead_old_ant("ann", "e n2 s6 e8")
+    third = walk("ann", "e n2 s6 e8")
     expect third.contains("Rules (2 of 5):") and third.contains("It finds the food in 17 steps!")
 
     // It answers once for each arrival, and the same route gives the same rules.
@@ -669,36 +662,39 @@ test "the old ant thinks afresh about each route, and says where it's stumped" {
     wait(1m)
     expect hear("ann") == ""
     _ = say("ann", "home")
-    expect lead_old_ant("ann", "e n2 s6 e8") == third
+    expect walk("ann", "e n2 s6 e8") == third
   })
 }
 
-// The rules that the old ant writes for this route, in alphabetical order.
-fn rules_written(map: Int, path: Str, steps: Int) -> List<Text> {
-  _ = say("ann", "practice lead {map}")
-  expect say("ann", "walk {path}").contains("On your way.\n")
-  wait(40s)
-  heard = say("ann", "leave")
-  expect heard.contains("It finds the food in {steps} steps!")
+// The rules that are listed in an answer, in alphabetical order.
+fn rules_in(heard: Str) -> List<Text> {
   heard.lines().filter(line => line.contains(". turn ")).map(line => Text(line[5..])).sorted()
 }
 
 test "the old ant writes no if or then where the mood needn't change" {
   with_server(() => {
     arrive("ann")
-    expect rules_written(1, "e n2 s6 e8", steps: 17) == ["turn back at twig", "turn left at rock"]
-    expect rules_written(3, "e8 s e2 w2 s4 e5", steps: 22)
-      == ["turn back at clover", "turn left at acorn", "turn right at rock"]
+    _ = say("ann", "practice lead 1")
+    on_1 = walk("ann", "e n2 s6 e8")
+    expect on_1.contains("It finds the food in 17 steps!")
+    expect rules_in(on_1) == ["turn back at twig", "turn left at rock"]
+
+    _ = say("ann", "leave\npractice lead 3")
+    on_3 = walk("ann", "e8 s e2 w2 s4 e5")
+    expect on_3.contains("It finds the food in 22 steps!")
+    expect rules_in(on_3) == ["turn back at clover", "turn left at acorn", "turn right at rock"]
   })
 }
 
 test "where it needs a mood, it writes just the if and the then that it needs" {
   with_server(() => {
     arrive("ann")
-    expect rules_written(1, "e s4 e8", steps: 13)
-      .join(", ")
-      .replace("wary", "keen") is "turn left at rock, turn right at rock if calm then keen"
-        | "turn left at rock if keen, turn right at rock then keen"
+    _ = say("ann", "practice lead 1")
+    heard = walk("ann", "e s4 e8")
+    expect heard.contains("It finds the food in 13 steps!")
+    written = rules_in(heard).join(", ").replace("wary", "keen")
+    expect written == "turn left at rock, turn right at rock if calm then keen"
+      or written == "turn left at rock if keen, turn right at rock then keen"
   })
 }
 
@@ -706,7 +702,7 @@ test "a stumped old ant's arrow faces as the pair did before that step" {
   with_server(() => {
     arrive("ann")
     _ = say("ann", "practice lead 3")
-    heard = lead_old_ant("ann", "e6 s3 e5 s2 e2")
+    heard = walk("ann", "e6 s3 e5 s2 e2")
     rows = heard.cut_text(stumped(15)).1?.lines() else panic("it isn't stumped at step 15")
     nest = atlas.make(3).field.nest
     expect rows[nest.y + 1 + 3].words().get(nest.x + 1 + 11) == ">"
@@ -757,7 +753,7 @@ test "leaders who reach the food on the same beat each hear about their own rout
 
     // Both routes take 13 steps.
     paths = ["e s4 e8", "s4 e9"]
-    heard = simulate(only: [], () => tasks.map_index(6, i => lead_old_ant("p{i}", paths[i % 2])))
+    heard = simulate(only: [], () => tasks.map_index(6, i => walk("p{i}", paths[i % 2])))
     for i, news in heard {
       expect news.count(unranked) == 1 - i % 2 and news.count(stumped(1)) == i % 2
     }
@@ -766,22 +762,13 @@ test "leaders who reach the food on the same beat each hear about their own rout
 
 // ## Replays
 
-// Returns the step lines that Bob hears as Ann leads him to the food.
-fn walk_with_bob(path: Str) -> List<Text> {
-  _ = say("ann", "walk {path}")
-  wait(1m)
-  heard = hear("bob")
-  expect heard.contains("Food!") and hear("ann").contains("You reach the food")
-  step_lines(heard)
-}
-
 const fed_in_13 = "It finds the food in 13 steps! Par is 17.\n"
 
 test "a replay retells the last release to the follower alone, until the next one" {
   with_server(() => {
     pair_up("ann", "bob")
     expect say("bob", "help").contains("\n  replay ")
-    var lines = walk_with_bob("e s4 e8")
+    var lines = lead_to_food("ann", "bob")
     _ = say("bob", "{short_rules}\nrelease")
     _ = hear("ann")
     listed = say("bob", "rules")
@@ -809,7 +796,7 @@ test "a replay retells the last release to the follower alone, until the next on
 test "a lost ant's replay ends at the step that repeats" {
   with_server(() => {
     pair_up("ann", "bob")
-    _ = walk_with_bob("e w e s4 e8")
+    _ = lead_to_food("ann", "bob", "e w e s4 e8")
     _ = say("bob", "turn back at rock\nrelease")
     expect say("bob", "replay") == """
       Rules (1 of 5):
@@ -828,7 +815,7 @@ test "a bump takes a number in a replay" {
     for name in ["ann", "bob"] { arrive(name) }
     _ = say("ann", "lead 15")
     _ = say("bob", "follow")
-    _ = walk_with_bob("e s e7 s n s e4")
+    _ = lead_to_food("ann", "bob", "e s e7 s n s e4")
     _ = say("bob", "turn right at clover\nturn left at petal\nturn right at twig then keen")
     _ = say("bob", "turn back at twig if keen then wary\nturn back at twig if wary then calm")
     _ = say("bob", "release")
@@ -865,7 +852,7 @@ test "a replay is refused before a game's first release, and to all but a follow
     pair_up("ann", "bob")
     expect say("bob", "replay") == too_soon
     expect say("bob", "release").starts_with("! ") and say("bob", "replay") == too_soon
-    lead_to_food("ann", "bob")
+    _ = lead_to_food("ann", "bob")
     _ = say("bob", short_rules)
     expect say("bob", "replay") == too_soon
 
@@ -879,7 +866,7 @@ test "a replay is refused before a game's first release, and to all but a follow
     expect say("bob", "replay") == too_soon
 
     _ = say("ann", "leave\npractice lead")
-    expect lead_old_ant("ann", "e s4 e8").contains("A new ant sets out")
+    expect walk("ann", "e s4 e8").contains("A new ant sets out")
     expect say("ann", "replay") == "! Only the follower can do that.\n"
   })
 }

@@ -45,7 +45,10 @@ pub fn every_kind_of_line() -> List<Text> {
 
 // ## Playing
 
-// These take 13 steps on map 1.
+const usual_pace = 1500ms
+
+// On map 1, this path and these rules both reach the food in 13 steps.
+const short_path = "e s4 e8"
 pub const short_rules = "turn right at rock if calm then keen\nturn left at rock if keen"
 
 pub fn arrive(name: Str) { expect say(name, name).contains("Welcome, {name}.") }
@@ -57,15 +60,26 @@ pub fn pair_up(leader: Str, follower: Str) {
   expect hear(leader).starts_with("{follower} is right behind you.")
 }
 
-pub fn lead_to_food(leader: Str, follower: Str) {
-  _ = say(leader, "walk e s4 e8")
-  wait(21s)
-  expect hear(follower).contains("Food!") and hear(leader).contains("You reach the food")
+// Walks a path at the usual pace, and returns what the leader hears once the pair has set off. It
+// waits one beat longer than the path takes, so whatever follows the last step is heard too.
+pub fn walk(leader: Str, path: Str) -> Text {
+  expect say(leader, "walk {path}").contains("On your way.\n")
+  steps = path.words().list().sum(leg => leg[1..].to_int() else 1)
+  wait(usual_pace * (steps + 1))
+  hear(leader)
+}
+
+// Returns the step lines that the follower hears on the way.
+pub fn lead_to_food(leader: Str, follower: Str, path: Str = short_path) -> List<Text> {
+  expect walk(leader, path).contains("You reach the food")
+  heard = hear(follower)
+  expect heard.contains("Food!")
+  step_lines(heard)
 }
 
 // Gets a pair as far as having rules to release.
 pub fn prepare(leader: Str, follower: Str, written: Str) {
   pair_up(leader, follower)
-  lead_to_food(leader, follower)
+  _ = lead_to_food(leader, follower)
   _ = say(follower, written)
 }
