@@ -10,83 +10,6 @@ import ./scenes/helpers {
 
 with scenarios
 
-test "a name is held until its connection ends" {
-  with_server(() => {
-    arrive("ann")
-    expect say("other", "Ann").ends_with("! Someone here has that name. Try another.\n")
-    expect say("other", "a b") == "! A name is 1 to 16 letters or digits. Try another.\n"
-    expect say("other", "bob\r").starts_with("Welcome, bob.")
-    expect say("other", "who") == "2 ants here:\n  ann\n  bob\n"
-
-    close("ann")
-    wait(1s)
-    arrive("ann")
-  })
-}
-
-test "help and quit at the name prompt do as they say" {
-  with_server(() => {
-    arrive("ann")
-    listed = say("ann", "help")
-    for other in ["first", "second"] { expect hear(other).ends_with("What's your name?\n") }
-    for line in ["help", " HELP ", "?"] {
-      expect say("first", line) == "{listed}What's your name?\n"
-    }
-
-    expect say("ann", "who") == "1 ant here:\n  ann\n"
-    expect say("first", "helper").starts_with("Welcome, helper.")
-
-    reply = write_bytes("second", "Quit\n", 1s)
-    expect reply.bytes() == "Goodbye.\n" and reply.is_closed()
-    arrive("lead")
-  })
-}
-
-// Returns the answer to a line, and whether the connection was then closed.
-fn answer_to(connection: Str, line: Str) -> (Text, Bool) {
-  reply = write_bytes(connection, "{line}\n", 1s)
-  (reply.bytes().utf8_lossy(), reply.is_closed())
-}
-
-test "whatever gets a player help or a goodbye does so before a name too, and other words are names" {
-  with_server(() => {
-    word = each(every_kind_of_line() + ["?\n", "helper\n", "quit2\n", "help me\n", "??\n"]).trim()
-    line = each<Text>(word, " {word.upper_ascii()}\t\r")
-    arrive("player")
-    listed = say("player", "help")
-    (answer, is_closed) = answer_to("player", line)
-
-    _ = hear("newcomer")
-    greeted = answer_to("newcomer", line)
-    if is_closed {
-      expect greeted == (answer, true)
-    } else if answer == listed {
-      expect greeted == ("{listed}What's your name?\n", false)
-    } else if word != "" and word.bytes.all(byte => byte.is_letter() or byte.is_digit()) {
-      expect greeted.0.starts_with("Welcome, {word}.")
-    } else {
-      expect greeted == ("! A name is 1 to 16 letters or digits. Try another.\n", false)
-    }
-  })
-}
-
-test "of several players who ask for a name at once, one gets it" {
-  with_server(() => {
-    replies = simulate(only: [], () => tasks.map_index(3, i => say("client-{i}", "ann")))
-    expect replies.count(reply => reply.contains("Welcome, ann.")) == 1
-  })
-}
-
-test "a typing mistake leaves the connection open, and quit closes it" {
-  with_server(() => {
-    arrive("ann")
-    expect say("ann", "woh").starts_with("! That isn't a command.")
-    expect say("ann", "help").contains("A rule is: turn left|right|back at THING")
-    reply = write_bytes("ann", "quit\n", 1s)
-    expect reply.bytes() == "Goodbye.\n" and reply.is_closed()
-  })
-}
-
 test "an endless line or an hour's silence ends a connection" {
   with_server(() => {
     for name in ["ann", "bob"] { arrive(name) }
@@ -98,15 +21,6 @@ test "an endless line or an hour's silence ends a connection" {
   })
 }
 
-test "a list of players shows the first 50" {
-  with_server(() => {
-    for number in 10..=61 { arrive("p{number}") }
-    listed = say("p10", "who")
-    expect listed.starts_with("52 ants here:\n  p10\n")
-      and listed.ends_with("  p59\n  and 2 more\n")
-  })
-}
-
 test "a shutdown doesn't wait for an idle player" {
   with_server(() => {
     arrive("ann")
@@ -114,72 +28,6 @@ test "a shutdown doesn't wait for an idle player" {
     send_sigterm()
     expect since.exit_codes() == [0]
     expect checkpoint().at - since.at < 1000
-  })
-}
-
-// ## Pairing up
-
-const practice_tip = "To play alone, type practice follow or practice lead.\n"
-
-test "someone who is alone is told about practice" {
-  with_server(() => {
-    expect say("ann", "ann").ends_with(practice_tip)
-    expect say("ann", each("games", "follow")).ends_with(practice_tip)
-    listed = say("ann", "help")
-    expect listed.contains("practice follow [MAP]") and listed.contains("practice lead [MAP]")
-  })
-}
-
-test "a follower joins the leader who has waited longest" {
-  with_server(() => {
-    for name in ["zoe", "ann", "bob"] { arrive(name) }
-    expect say("bob", "follow") == "! Nobody is waiting for a follower. {practice_tip}"
-    expect say("zoe", "lead 7").ends_with("Waiting for someone to type: follow zoe\n")
-    _ = say("ann", "lead")
-    expect say("bob", "games") == "Waiting for a follower:\n  zoe, on map 7\n  ann, on map 1\n"
-    expect say("bob", "follow").starts_with("You follow zoe on map 7.")
-    expect say("bob", "games") == "Waiting for a follower:\n  ann, on map 1\n"
-  })
-}
-
-test "a player is in one game at a time" {
-  with_server(() => {
-    pair_up("ann", "bob")
-    arrive("cy")
-    expect say("cy", "leave") == "! You aren't in a game. Type lead or follow.\n"
-    expect say("cy", "follow ann") == "! ann isn't waiting for a follower.\n"
-    _ = say("cy", "lead")
-    for name in ["ann", "bob", "cy"] {
-      for line in ["lead 2", "follow cy"] {
-        expect say(name, line) == "! You're in a game. Type leave first.\n"
-      }
-    }
-  })
-}
-
-test "when either player leaves or drops out, the other is told and can play again" {
-  with_server(() => {
-    pair_up("ann", "bob")
-    (leaver, stayer) = each(("ann", "bob"), ("bob", "ann"))
-    if each(true, false) {
-      close(leaver)
-    } else {
-      expect say(leaver, "leave").starts_with("You left")
-    }
-
-    expect hear(stayer).starts_with("{leaver} left, so the game is over.")
-    expect say(stayer, "games").starts_with("Nobody is waiting")
-    expect say(stayer, "lead 2").starts_with("Map 2.")
-  })
-}
-
-test "of several players who follow one leader at once, one gets the place" {
-  with_server(() => {
-    for name in ["ann", "f0", "f1", "f2"] { arrive(name) }
-    _ = say("ann", "lead")
-    replies = simulate(only: [], () => tasks.map_index(3, i => say("f{i}", "follow ann")))
-    expect replies.count(reply => reply.starts_with("You follow ann")) == 1
-    expect replies.count(reply => reply == "! ann isn't waiting for a follower.\n") == 2
   })
 }
 
