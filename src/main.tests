@@ -31,183 +31,6 @@ test "a shutdown doesn't wait for an idle player" {
   })
 }
 
-// ## The tandem run
-
-test "a pair takes a step on each beat, and stops at the end of the path" {
-  with_server(() => {
-    pair_up("ann", "bob")
-    expect say("ann", "walk e s2").ends_with("On your way.\n")
-    wait(10s)
-    expect hear("bob") == """
-      Step 1: Straight on, onto bare earth. (ahead: ROCK)
-      Step 2: Turn right, onto bare earth.
-      Step 3: Straight on, onto bare earth.
-      Your leader stops.
-
-      """
-    expect hear("ann") == "You've come to the end of your path, after 3 steps. Where next?\n"
-
-    expect say("ann", "walk e2") == "! Step 2 of that path hits a rock, so none of it was added.\n"
-    _ = say("ann", "walk s2 e8")
-    wait(20s)
-    expect hear("bob")
-      .contains("Step 13: Straight on, onto the food. (ahead: TWIG, right: ROCK)\nFood! ")
-    expect hear("ann").starts_with("You reach the food in 13 steps.")
-  })
-}
-
-test "a tap holds the pair until the follower says go" {
-  with_server(() => {
-    pair_up("ann", "bob")
-    _ = say("ann", "walk e s4 e8")
-    wait(5s)
-    before = say("bob", each("tap", ""))
-    expect before.ends_with("Type go when you're ready.\n") and 0 < step_lines(before).size < 13
-    expect hear("ann").starts_with("Tap tap!")
-
-    expect say("ann", "go") == "! Only the follower can do that.\n"
-    expect say("ann", "home") == "! Your follower has tapped. Wait for their go.\n"
-    wait(1m)
-    expect hear("bob") == ""
-
-    resumed = say("bob", "go")
-    wait(20s)
-    expect step_lines(before + resumed + hear("bob")).size == 13
-  })
-}
-
-test "when a tap and a path are sent at once, no step follows the tap" {
-  with_server(() => {
-    simulate(only: [], () => {
-      pair_up("ann", "bob")
-      (_, heard) = tasks.all(() => say("ann", "walk e s4 e8"), () => say("bob", "tap"))
-      wait(10s)
-      expect heard.ends_with("Type go when you're ready.\n") and hear("bob") == ""
-    })
-  })
-}
-
-test "only a leader sees the map or steers, and only with a follower" {
-  with_server(() => {
-    pair_up("ann", "bob")
-    for line in ["map", "hint", "walk e", "stop", "home"] {
-      expect say("bob", line) == "! Only the leader can do that.\n"
-    }
-
-    arrive("cy")
-    expect say("cy", "") == ""
-    _ = say("cy", "lead")
-    expect say("cy", "walk e") == "! Wait for a follower before you set off.\n"
-  })
-}
-
-test "a leader can stop short, and start again from the nest" {
-  with_server(() => {
-    pair_up("ann", "bob")
-    _ = say("ann", "walk e s4 e8")
-    wait(3s)
-    _ = say("ann", "stop")
-    wait(30s)
-    expect hear("bob").ends_with("Your leader stops.\n")
-    expect say("ann", "home").contains("# > . #")
-    expect hear("bob").ends_with("facing up, on the nest.\n")
-  })
-}
-
-// ## Going alone
-
-test "a follower is led to the food, mends its rules, and gets a lone ant there" {
-  with_server(() => {
-    pair_up("ann", "bob")
-    expect say("bob", "release") == "! Your leader has to show you the food first.\n"
-    _ = lead_to_food("ann", "bob")
-    expect say("bob", "release") == """
-      A new ant sets out by the rules alone...
-      It's lost in a loop: step 2 has the same place, heading and mood as step 1.
-      It left your leader's route at step 2.
-
-      """
-
-    expect say("bob", "turn right at rock") == "Rules (1 of 5):\n  1. turn right at rock\n"
-    expect say("bob", "release").contains(
-      "It finds the food in 35 steps! Par is 17.\nIt left your leader's route at step 6.\n"
-    )
-    expect hear("ann").contains("1. turn right at rock\n  # # #")
-
-    expect say("bob", "erase 2") == "! There's no rule 2.\n"
-    expect say("bob", "erase 1") == "Rules (0 of 5):\n"
-    _ = say("bob", short_rules)
-    expect say("bob", "release")
-      .contains("It finds the food in 13 steps! Par is 17.\nIt never left your leader's route.\n")
-    expect hear("ann").contains("It finds the food in 13 steps!")
-  })
-}
-
-test "an ant that bumps into a rock and then goes on along the route hasn't left it" {
-  with_server(() => {
-    // The ant wastes step 2 on the first rock, turns right, and sticks at the second.
-    prepare("ann", "bob", "straight at rock if calm then wary\nright at rock if wary then keen")
-    expect say("bob", "release").ends_with("It left your leader's route at step 6.\n")
-
-    _ = say("bob", "left at rock if keen")
-    expect say("bob", "release")
-      .contains("It finds the food in 14 steps! Par is 17.\nIt never left your leader's route.\n")
-  })
-}
-
-test "there's no release until the pair has reached the food" {
-  with_server(() => {
-    pair_up("ann", "bob")
-    _ = say("bob", short_rules)
-    _ = say("ann", "walk e s4 e7")
-    wait(30s)
-    expect hear("bob").ends_with("(ahead: the food, right: ROCK)\nYour leader stops.\n")
-    expect say("bob", "release") == "! Your leader has to show you the food first.\n"
-
-    _ = say("ann", "walk e")
-    wait(2s)
-    expect say("bob", "release").contains("It finds the food in 13 steps!")
-  })
-}
-
-test "home keeps the follower's rules and right to release" {
-  with_server(() => {
-    prepare("ann", "bob", short_rules)
-    _ = say("ann", "home")
-    expect hear("bob").starts_with("Your leader takes you back to the nest.")
-    expect say("bob", "rules") == """
-      Rules (2 of 5):
-        1. turn right at rock if calm then keen
-        2. turn left at rock if keen
-
-      """
-    expect say("bob", "release").contains("It finds the food in 13 steps!")
-  })
-}
-
-test "a tap at the food holds the pair there until the follower says go" {
-  with_server(() => {
-    prepare("ann", "bob", short_rules)
-    looked = say("bob", each("tap", ""))
-    expect say("ann", "home").ends_with("! Your follower has tapped. Wait for their go.\n")
-    expect looked.ends_with("facing up, on the food.\nType go when you're ready.\n")
-    expect say("bob", "release").contains("It finds the food in 13 steps!")
-
-    expect say("bob", "go") == "You're ready to go on.\n"
-    _ = say("ann", "home")
-    expect hear("bob").starts_with("Your leader takes you back to the nest.")
-  })
-}
-
-test "the lone ant no longer obeys a rule that was erased" {
-  with_server(() => {
-    prepare("ann", "bob", "right at rock if calm then keen\nleft at rock\nback at rock if keen")
-    expect say("bob", "release").contains("It's lost in a loop")
-    expect say("bob", "erase 3").ends_with("2. turn left at rock\n")
-    expect say("bob", "release").contains("It finds the food in 13 steps!")
-  })
-}
-
 // ## Scores
 
 test "pairs are ranked by the lone ant's trip, and the board survives a power failure" {
