@@ -4,8 +4,8 @@ import server/scenarios {
   checkpoint, close, send_sigterm, set_disk_fault, wait, write_bytes, write_bytes_until,
 }
 import ./scenes/helpers {
-  arrive, cut_power_and_restart, every_kind_of_line, hear, lead_to_food, pair_up, prepare, say,
-  short_rules, shows_far_squares, step_lines, walk, with_server,
+  arrive, cut_power_and_restart, every_kind_of_line, hear, pair_up, prepare, say, short_rules,
+  shows_far_squares, step_lines, view_from_nest, walk, with_server,
 }
 
 with scenarios
@@ -31,165 +31,9 @@ test "a shutdown doesn't wait for an idle player" {
   })
 }
 
-// ## Scores
-
-test "pairs are ranked by the lone ant's trip, and the board survives a power failure" {
-  with_server(() => {
-    prepare("ann", "bob", "turn right at rock")
-    expect say("ann", "scores") == "No lone ant has found any food yet.\n"
-    expect say("bob", "release").ends_with("A new record! ann and bob take place 1 on map 1.\n")
-    expect hear("ann").ends_with("A new record! ann and bob take place 1 on map 1.\n")
-
-    prepare("cy", "di", short_rules)
-    expect say("di", "release").ends_with("cy and di take place 1 on map 1.\n")
-    expect say("bob", "release").ends_with("ann and bob stay at place 2 on map 1.\n")
-    expect say("bob", "erase 1\nrelease").ends_with("It left your leader's route at step 2.\n")
-
-    cut_power_and_restart()
-    arrive("eve")
-    expect say("eve", "scores 1") == """
-      Shortest trips on map 1:
-        1. 13 steps, 2 rules, by cy and di
-        2. 35 steps, 1 rule, by ann and bob
-
-      """
-    expect say("eve", "scores") == "Records:\n  Map 1: 13 steps, 2 rules, by cy and di\n"
-    expect say("eve", "scores 2") == "No lone ant has found the food on map 2 yet.\n"
-  })
-}
-
-test "each trip goes on the board of its own map, while other pairs play other maps" {
-  with_server(() => {
-    prepare("ann", "bob", short_rules)
-    for name in ["cy", "di"] { arrive(name) }
-    _ = say("cy", "lead 2")
-    _ = say("di", "follow cy\nturn left at petal\nturn back at rock")
-    _ = say("cy", "walk e11 n")
-    wait(20s)
-    (on_1, on_2) =
-      simulate(only: [], () => tasks.all(() => say("bob", "release"), () => say("di", "release")))
-    expect on_1.ends_with("A new record! ann and bob take place 1 on map 1.\n")
-    expect on_2.ends_with("A new record! cy and di take place 1 on map 2.\n")
-
-    cut_power_and_restart()
-    arrive("eve")
-    expect say("eve", "scores 1")
-      == "Shortest trips on map 1:\n  1. 13 steps, 2 rules, by ann and bob\n"
-    expect say("eve", "scores 2")
-      == "Shortest trips on map 2:\n  1. 16 steps, 2 rules, by cy and di\n"
-    expect say("eve", "scores") == """
-      Records:
-        Map 1: 13 steps, 2 rules, by ann and bob
-        Map 2: 16 steps, 2 rules, by cy and di
-
-      """
-  })
-}
-
-test "every map can be led, solved and ranked, and all 99 boards survive a power failure" {
-  with_server(pace: 20ms, () => {
-    for name in ["ann", "bob"] { arrive(name) }
-    var records = List<Text>()
-    for number in 1..=99 {
-      puzzle = atlas.make(number)
-      expect say("ann", "lead {number}").starts_with("Map {number}. Par is {puzzle.par()} steps.")
-      _ = say("bob", "follow")
-      _ = say("ann", say("ann", "hint").cut_text("par: ").1?.trim() else panic("there's no path"))
-      wait(1s)
-      for rule in puzzle.solution.rules { _ = say("bob", rule.in_words()) }
-      expect say("bob", "release\nleave").contains("ann and bob take place 1 on map {number}.\n")
-      expect hear("ann").contains("bob left")
-      records.push("{puzzle.par()} steps, {puzzle.solution.rules.size} rules, by ann and bob\n")
-    }
-
-    cut_power_and_restart()
-    arrive("eve")
-    for index, record in records {
-      expect say("eve", "scores {index + 1}") == "Shortest trips on map {index + 1}:\n  1. {record}"
-    }
-  })
-}
-
-test "pairs that finish at once each get a place of their own" {
-  with_server(() => {
-    for i in 0..3 { prepare("l{i}", "f{i}", short_rules) }
-    replies = simulate(only: [], () => tasks.map_index(3, i => say("f{i}", "release")))
-    for place in 1..=3 {
-      expect replies.count(reply => reply.contains("place {place} ")) == 1
-    }
-  })
-}
-
-test "a trip that can't be saved isn't given a place, and can be tried again" {
-  with_server(() => {
-    prepare("ann", "bob", short_rules)
-    set_disk_fault(:full)
-    expect say("bob", "release").contains("! That trip may not have been saved.")
-    expect say("bob", "scores") == "No lone ant has found any food yet.\n"
-    set_disk_fault(:ok)
-    expect say("bob", "release").ends_with("take place 1 on map 1.\n")
-  })
-}
-
-test "a trip counts even if the leader drops out while it's being saved" {
-  with_server(() => {
-    prepare("ann", "bob", short_rules)
-    set_disk_fault(:slow(1s))
-    _ = say("bob", "release")
-    close("ann")
-    wait(10s)
-    expect hear("bob").ends_with("ann and bob take place 1 on map 1.\n")
-  })
-}
-
-test "whatever fails, a place that was announced is kept" {
-  with_server(() => {
-    prepare("ann", "bob", short_rules)
-    reply = simulate(() => say("bob", "release"))
-    arrive("eve")
-    records = say("eve", "scores")
-    was_saved = records == "Records:\n  Map 1: 13 steps, 2 rules, by ann and bob\n"
-    was_dropped = records == "No lone ant has found any food yet.\n"
-    expect was_saved or (was_dropped and not reply.contains("take place"))
-  })
-}
-
-test "whatever fails while a better trip is saved, the earlier places are kept" {
-  with_server(() => {
-    prepare("ann", "bob", "turn right at rock")
-    expect say("bob", "release").ends_with("take place 1 on map 1.\n")
-    prepare("cy", "di", short_rules)
-    reply = simulate(() => say("di", "release"))
-
-    cut_power_and_restart()
-    arrive("eve")
-    ranks = say("eve", "scores 1").trim_prefix("Shortest trips on map 1:\n").trim_end()
-    was_saved =
-      ranks == "  1. 13 steps, 2 rules, by cy and di\n  2. 35 steps, 1 rule, by ann and bob"
-    was_dropped = ranks == "  1. 35 steps, 1 rule, by ann and bob"
-    expect was_saved or (was_dropped and not reply.contains("take place"))
-  })
-}
-
-test "a leader who takes over a name isn't told of the last holder's place" {
-  with_server(() => {
-    prepare("ann", "bob", short_rules)
-    set_disk_fault(:slow(2s))
-    _ = say("bob", "release")
-    close("ann")
-    wait(200ms)
-    arrive("ann")
-    _ = say("ann", "lead")
-    wait(10s)
-    expect hear("bob").ends_with("ann and bob take place 1 on map 1.\n") and hear("ann") == ""
-  })
-}
-
 // ## Following the old ant
 
 const unranked = "That was practice, so it isn't on the board.\n"
-
-const view_from_nest = "\n  . m # . .\n  t . . . .\n  . . ^ . .\n  # # # # #\n  # # # # #\n"
 
 test "the old ant leads as a human does along the hint's route, and the trip isn't ranked" {
   with_server(() => {
@@ -431,160 +275,6 @@ test "leaders who reach the food on the same beat each hear about their own rout
   })
 }
 
-// ## Replays
-
-const fed_in_13 = "It finds the food in 13 steps! Par is 17.\n"
-
-test "a replay retells the last release to the follower alone, until the next one" {
-  with_server(() => {
-    pair_up("ann", "bob")
-    expect say("bob", "help").contains("\n  replay ")
-    var lines = lead_to_food("ann", "bob")
-    _ = say("bob", "{short_rules}\nrelease")
-    _ = hear("ann")
-    listed = say("bob", "rules")
-    lines[1] = "Step 2: Turn right, onto bare earth. [rule 1, now keen]"
-    lines[5] = "Step 6: Turn left, onto bare earth. (right: ROCK) [rule 2]"
-    first = say("bob", "replay")
-    expect lines.size == 13 and first == "{listed}{lines.join("\n")}\n{fed_in_13}"
-    expect hear("ann") == ""
-
-    _ = say("bob", "erase 1")
-    _ = say("ann", "home\nwalk e s")
-    wait(10s)
-    _ = hear("bob")
-    expect say("bob", "replay") == first
-
-    _ = say("bob", "turn right at rock if calm then keen\nturn left at rock if keen then keen")
-    _ = say("bob", "release")
-    relisted = say("bob", "rules")
-    lines[1] = "Step 2: Turn right, onto bare earth. [rule 2, now keen]"
-    lines[5] = "Step 6: Turn left, onto bare earth. (right: ROCK) [rule 1]"
-    expect say("bob", "replay") == "{relisted}{lines.join("\n")}\n{fed_in_13}"
-  })
-}
-
-test "a lost ant's replay ends at the step that repeats" {
-  with_server(() => {
-    pair_up("ann", "bob")
-    _ = lead_to_food("ann", "bob", "e w e s4 e8")
-    _ = say("bob", "turn back at rock\nrelease")
-    expect say("bob", "replay") == """
-      Rules (1 of 5):
-        1. turn back at rock
-      Step 1: Straight on, onto bare earth. (ahead: ROCK)
-      Step 2: Turn back, onto the nest. (ahead: ROCK) [rule 1]
-      Step 3: Turn back, onto bare earth. (ahead: ROCK) [rule 1]
-      It's lost in a loop: step 3 has the same place, heading and mood as step 1.
-
-      """
-  })
-}
-
-test "a bump takes a number in a replay" {
-  with_server(() => {
-    for name in ["ann", "bob"] { arrive(name) }
-    _ = say("ann", "lead 15")
-    _ = say("bob", "follow")
-    _ = lead_to_food("ann", "bob", "e s e7 s n s e4")
-    _ = say("bob", "turn right at clover\nturn left at petal\nturn right at twig then keen")
-    _ = say("bob", "turn back at twig if keen then wary\nturn back at twig if wary then calm")
-    _ = say("bob", "release")
-    lines = step_lines(say("bob", "replay"))
-    expect lines.size == 17
-    expect lines[11] == "Step 12: Turn back, onto TWIG. (right: ROCK) [rule 5, now calm]"
-    expect lines[12] == "Step 13: Turn right, and bump into ROCK. [rule 3, now keen]"
-    expect lines[13] == "Step 14: Turn back, onto bare earth. [rule 4, now wary]"
-  })
-}
-
-test "the old ant's follower gets a replay, which leaves the pause and the board alone" {
-  with_server(() => {
-    arrive("bob")
-    resumed = say("bob", "practice follow 1\ngo")
-    wait(30s)
-    var lines = step_lines(resumed + hear("bob"))
-    _ = say("bob", "turn left at rock\nturn back at twig\nrelease\nhome")
-    for (step, rule) in [(2, 1), (4, 2), (10, 1)] { lines[step - 1].add(" [rule {rule}]") }
-    expect lines.size == 17
-    expect say("bob", "replay")
-      == "Rules (2 of 5):\n  1. turn left at rock\n  2. turn back at twig\n"
-        + "{lines.join("\n")}\nIt finds the food in 17 steps! Par is 17.\n"
-
-    wait(1m)
-    expect say("bob", "tap") == "{view_from_nest[1..]}You're the ^, facing up, on the nest.\n"
-    expect say("bob", "scores 1") == "No lone ant has found the food on map 1 yet.\n"
-  })
-}
-
-test "a replay is refused before a game's first release, and to all but a follower" {
-  with_server(() => {
-    too_soon = "! Release an ant first.\n"
-    pair_up("ann", "bob")
-    expect say("bob", "replay") == too_soon
-    expect say("bob", "release").starts_with("! ") and say("bob", "replay") == too_soon
-    _ = lead_to_food("ann", "bob")
-    _ = say("bob", short_rules)
-    expect say("bob", "replay") == too_soon
-
-    _ = say("bob", "release")
-    _ = hear("ann")
-    expect say("ann", "replay") == "! Only the follower can do that.\n"
-    _ = say("ann", "leave\nlead")
-    _ = hear("bob")
-    expect say("bob", "replay") == "! You aren't in a game. Type lead or follow.\n"
-    _ = say("bob", "follow")
-    expect say("bob", "replay") == too_soon
-
-    _ = say("ann", "leave\npractice lead")
-    expect walk("ann", "e s4 e8").contains("A new ant sets out")
-    expect say("ann", "replay") == "! Only the follower can do that.\n"
-  })
-}
-
-test "a stray ant is followed only over ground that the follower had seen at its release" {
-  with_server(() => {
-    // The ant turns north at the first rock, where the pair turned south.
-    prepare("ann", "bob", "turn left at rock")
-    verdict = say("bob", "release").lines()[1]
-    first = say("bob", "replay")
-    expect first == """
-      Rules (1 of 5):
-        1. turn left at rock
-      Step 1: Straight on, onto bare earth. (ahead: ROCK)
-      Step 2: Turn left, onto bare earth. (ahead: TWIG, right: MOSS) [rule 1]
-      At step 3 it goes beyond what you've seen, so the rest isn't told.
-      {verdict}
-
-      """
-
-    // Seeing more doesn't alter that replay, but the next ant's goes further.
-    _ = say("ann", "home\nwalk e n3")
-    wait(10s)
-    _ = say("ann", "home")
-    _ = hear("bob")
-    expect say("bob", "replay") == first
-    _ = say("bob", "release")
-    expect say("bob", "replay").contains("\nAt step 6 it goes beyond what you've seen")
-  })
-}
-
-test "a replay is the same on the move, whatever the leader does at once, and loses no step" {
-  with_server(() => {
-    prepare("ann", "bob", "{short_rules}\nrelease")
-    retold = say("bob", "replay")
-    (_, heard) = simulate(
-      only: [],
-      () => tasks.all(() => say("ann", "home\nwalk e s4 e8"), () => say("bob", "replay")),
-    )
-    wait(5s)
-    midway = say("bob", "replay")
-    wait(30s)
-    whole = heard + midway + hear("bob")
-    expect whole.count(retold) == 2 and step_lines(whole.replace(retold, "")).size == 13
-  })
-}
-
 // ## Silence
 
 const too_still = "You've been still for too long. Goodbye.\n"
@@ -805,7 +495,8 @@ test "a follower who waits for a slow disk hears only the answers, in order" {
     wait(1m)
     expect hear("bob") == """
       A new ant sets out by the rules alone...
-      {fed_in_13}It never left your leader's route.
+      It finds the food in 13 steps! Par is 17.
+      It never left your leader's route.
       A new record! ann and bob take place 1 on map 1.
       Records:
         Map 1: 13 steps, 2 rules, by ann and bob

@@ -51,6 +51,9 @@ const usual_pace = 1500ms
 const short_path = "e s4 e8"
 pub const short_rules = "turn right at rock if calm then keen\nturn left at rock if keen"
 
+// What a follower sees from the nest of map 1.
+pub const view_from_nest = "\n  . m # . .\n  t . . . .\n  . . ^ . .\n  # # # # #\n  # # # # #\n"
+
 pub fn arrive(name: Str) { expect say(name, name).contains("Welcome, {name}.") }
 
 pub fn pair_up(leader: Str, follower: Str) {
