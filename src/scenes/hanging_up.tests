@@ -115,20 +115,43 @@ test "a trip counts even if the follower hangs up while it's being saved" {
   })
 }
 
+// The answers to Bob's `release` and `scores`.
+const saved_and_listed = """
+  A new ant sets out by the rules alone...
+  It finds the food in 13 steps! Par is 17.
+  It never left your leader's route.
+  A new record! ann and bob take place 1 on map 1.
+  Records:
+    Map 1: 13 steps, 2 rules, by ann and bob
+
+  """
+
 test "a follower who waits for a slow disk hears only the answers, in order" {
   with_server(() => {
     prepare("ann", "bob", short_rules)
     set_disk_fault(:slow(20s))
     expect say("bob", "release\nscores") == ""
     wait(1m)
-    expect hear("bob") == """
-      A new ant sets out by the rules alone...
-      It finds the food in 13 steps! Par is 17.
-      It never left your leader's route.
-      A new record! ann and bob take place 1 on map 1.
-      Records:
-        Map 1: 13 steps, 2 rules, by ann and bob
+    expect hear("bob") == saved_and_listed
+  })
+}
 
-      """
+test "a follower who types during a slow save is told each second that it's still being saved" {
+  with_server(() => {
+    still_saving = "Still saving that trip...\n"
+    prepare("ann", "bob", short_rules)
+    set_disk_fault(:slow(20s))
+    expect write_bytes_until("bob", "release\n", 3s, _ => false).bytes().is_empty()
+
+    early = write_bytes_until("bob", "scores\n", 5s, _ => false).bytes().utf8_lossy()
+    expect early == still_saving.repeat(5)
+    wait(1m)
+    late = hear("bob")
+    expect 11 <= late.count(still_saving) <= 13
+    expect late == still_saving.repeat(late.count(still_saving)) + saved_and_listed
+
+    heard_by_leader = hear("ann")
+    expect heard_by_leader.ends_with("A new record! ann and bob take place 1 on map 1.\n")
+    expect not heard_by_leader.contains(still_saving)
   })
 }

@@ -28,6 +28,26 @@ test "a follower joins the leader who has waited longest" {
   })
 }
 
+test "a leader's name has to be one that a player could have" {
+  with_server(() => {
+    arrive("ann")
+    expect say("ann", "follow a.b") == "! That isn't a name.\n"
+  })
+}
+
+test "the list of games shows the 50 leaders who have waited longest" {
+  with_server(() => {
+    var listed = "Waiting for a follower:\n"
+    for number in reverse 10..=61 {
+      arrive("p{number}")
+      _ = say("p{number}", "lead 2")
+      if number >= 12 { listed.add("  p{number}, on map 2\n") }
+    }
+
+    expect say("p10", "games") == "{listed}  and 2 more\n"
+  })
+}
+
 test "a player is in one game at a time" {
   with_server(() => {
     pair_up("ann", "bob")

@@ -207,6 +207,29 @@ test "a stumped old ant's arrow faces as the pair did before that step" {
 
 // ## Practice among other players
 
+test "on every map, practice begins on the same map as a game for two" {
+  with_server(() => {
+    arrive("ann")
+    for number in 1..=99 {
+      shown = say("ann", "lead {number}").cut_text("Waiting for someone").0
+      expect shown.starts_with("Map {number}. ") and shows_far_squares(shown)
+      expect shown.ends_with(
+        "  N nest  F food  # rock  a acorn  c clover  m moss  p petal  t twig\n"
+      )
+      if number == 87 {
+        expect shown.starts_with("Map 87. Par is 31 steps. You're the arrow, and north is up.\n")
+      }
+
+      _ = say("ann", "leave")
+      expect say("ann", "practice lead {number}").starts_with(shown)
+      _ = say("ann", "leave")
+      expect say("ann", "practice follow {number}")
+        .starts_with("You follow the old ant on map {number}.")
+      _ = say("ann", "leave")
+    }
+  })
+}
+
 test "a practice game is the player's own, and ends when they leave or drop out" {
   with_server(() => {
     for name in ["ann", "bob"] { arrive(name) }

@@ -93,6 +93,23 @@ test "pairs that finish at once each get a place of their own" {
   })
 }
 
+test "a trip that only ties with a full board is turned away" {
+  with_server(() => {
+    _ = tasks.map_index(100, i => prepare("l{i}", "f{i}", short_rules))
+    for i in 0..100 {
+      expect say("f{i}", "release").ends_with(" place {i + 1} on map 1.\n")
+    }
+
+    prepare("ann", "bob", short_rules)
+    full = say("ann", "scores 1")
+    expect full.count("13 steps, 2 rules") == 100
+
+    turned_away = "That isn't among the best 100 trips on map 1.\n"
+    expect say("bob", "release").ends_with(turned_away) and hear("ann").ends_with(turned_away)
+    expect say("ann", "scores 1") == full
+  })
+}
+
 test "a trip that can't be saved isn't given a place, and can be tried again" {
   with_server(() => {
     prepare("ann", "bob", short_rules)

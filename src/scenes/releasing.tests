@@ -1,6 +1,6 @@
 // Writing rules, and releasing an ant by them.
 import server/scenarios { wait }
-import ./helpers { hear, lead_to_food, pair_up, prepare, say, short_rules, with_server }
+import ./helpers { arrive, hear, lead_to_food, pair_up, prepare, say, short_rules, with_server }
 
 with scenarios
 
@@ -93,5 +93,23 @@ test "the lone ant no longer obeys a rule that was erased" {
     expect say("bob", "release").contains("It's lost in a loop")
     expect say("bob", "erase 3").ends_with("2. turn left at rock\n")
     expect say("bob", "release").contains("It finds the food in 13 steps!")
+  })
+}
+
+test "a sixth rule, or a number that's no rule's, is refused and changes nothing" {
+  with_server(() => {
+    arrive("ann")
+    _ = say("ann", "practice follow 1")
+    var listed = "Rules (5 of 5):\n"
+    for index, landmark in ["acorn", "clover", "moss", "petal", "twig"] {
+      _ = say("ann", "turn left at {landmark}")
+      listed.add("  {index + 1}. turn left at {landmark}\n")
+    }
+
+    expect say("ann", "turn back at rock")
+      == "! You have all 5 rules. Type erase and a number to make room.\n"
+    expect say("ann", "erase two") == "! Give a rule's number.\n"
+    expect say("ann", "erase 0") == "! There's no rule 0.\n"
+    expect say("ann", "rules") == listed
   })
 }

@@ -14,6 +14,23 @@ fn is_dropped(name: Str) -> Bool {
   reply.is_closed()
 }
 
+test "a caller who has no name is dropped five minutes after they last typed" {
+  with_server(() => {
+    for caller in ["mute", "curious"] { expect hear(caller).ends_with("What's your name?\n") }
+    wait(3m)
+    expect say("curious", "help").ends_with("What's your name?\n")
+    wait(2m - 5s)
+    expect not is_dropped("mute")
+    wait(10s)
+    expect is_dropped("mute")
+
+    wait(3m - 10s)
+    expect not is_dropped("curious")
+    wait(10s)
+    expect is_dropped("curious")
+  })
+}
+
 test "an hour's silence ends a connection" {
   with_server(() => {
     arrive("bob")

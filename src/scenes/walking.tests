@@ -48,6 +48,22 @@ test "a tap holds the pair until the follower says go" {
   })
 }
 
+test "a path that's chosen during a pause waits for go, and the follower hears nothing of it" {
+  with_server(() => {
+    pair_up("ann", "bob")
+    _ = say("bob", "tap")
+    expect say("ann", "walk e s4 e8").ends_with("You'll set off when your follower says go.\n")
+    expect say("ann", "walk e")
+      == "! Your path already ends at the food. Type home to start again.\n"
+    wait(10s)
+    expect hear("bob") == ""
+
+    resumed = say("bob", "go")
+    wait(1m)
+    expect step_lines(resumed + hear("bob")).size == 13
+  })
+}
+
 test "when a tap and a path are sent at once, no step follows the tap" {
   with_server(() => {
     simulate(only: [], () => {
