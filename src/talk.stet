@@ -1,17 +1,14 @@
 // Handles one connection. Replies and news both go through the player's outbox, and only this task
 // writes to the socket, so they stay in order and a slow client delays nobody else.
-import cores
 import net
 import rate_limit { Bucket, BucketLimit }
 import shared_state
 import tasks
 import server/listener
-import ./atlas { MapNumber, Puzzle }
 import ./colony { Shared }
-import ./command { Command, FollowerMove, Name, refuse }
-import ./game { Game }
+import ./command { Command, Name }
+import ./dispatch
 import ./help
-import ./scores { database }
 
 const max_line_size = 1024
 const goodbye = "Goodbye.\n"
@@ -43,18 +40,13 @@ pub fn handle_connection(edit connection: listener.Connection) {
   var allowance = Bucket.full(line_rate, Clock.monotonic())
   visit = ask_name(edit connection, edit allowance) else return connection.send(goodbye)
   connection.idle_timeout = forever  // The listener knows nothing of partners.
-  tell(visit.name, help.welcome(visit.name))
+  dispatch.tell(visit.name, help.welcome(visit.name))
   var probe = Probe {}
   loop {
     line = next_line(edit connection, edit probe, visit.name) else return
     since = Clock.monotonic()
     wait_for_turn(edit connection, edit allowance)
-    next = carry_out(visit.name, line) catch refusal {
-      tell(visit.name, "! {refusal.reason}")
-      Next.carry_on
-    }
-
-    if next is :hang_up { return connection.send(goodbye) }
+    if dispatch.answer(visit.name, line) is :quit { return connection.send(goodbye) }
     wait_for_save(edit connection, visit.name)
     probe.busy_time += Clock.monotonic() - since
   }
@@ -126,51 +118,6 @@ fn wait_for_turn(edit connection: listener.Connection, edit allowance: Bucket) {
     connection.flush()
     if tasks.sleep(delay) is not :woke { fail listener.EndReason.aborted }
   }
-}
-
-type Next = carry_on | hang_up
-
-fn carry_out(name: Name, line: Str) -> Next {
-  match command.parse(line) {
-    :help => tell(name, help.commands)
-    :who => tell(name, shared_state.read(Shared, state => state.roll_call()))
-    :games => tell(name, shared_state.read(Shared, state => state.open_games()))
-    :lead(number) => {
-      puzzle = make_map(number)
-      shared_state.change(Shared, (state, tx) => state.lead(edit tx, name, Game(puzzle)))
-    }
-    :follow(leader) =>
-      shared_state.change(Shared, (state, tx) => state.follow(edit tx, name, leader))
-    :practice(role, number) => {
-      puzzle = make_map(number)
-      shared_state.change(Shared, (state, tx) => state.practice(edit tx, name, role, puzzle))
-    }
-    :leave => shared_state.change(Shared, (state, tx) => state.leave(edit tx, name))
-    :scores(none) => tell(name, database.state().records_in_words())
-    :scores(some(map)) => tell(name, database.state().board_in_words(map))
-    :quit => return :hang_up
-    :blank => if shared_state.read(Shared, state => state.is_following(name)) {
-      play_follower(name, :tap)
-    }
-    :as_leader(move) =>
-      shared_state.change(Shared, (state, tx) => state.play_leader(edit tx, name, move))
-    :as_follower(move) => play_follower(name, move)
-  }
-
-  :carry_on
-}
-
-// Making a map takes a few milliseconds, which other players shouldn't have to wait for.
-fn make_map(number: MapNumber) -> Puzzle {
-  cores.compute(() => atlas.make(number)) else refuse("The server is busy. Try again.")
-}
-
-fn play_follower(name: Name, move: FollowerMove) {
-  shared_state.change(Shared, (state, tx) => state.play_follower(edit tx, name, move))
-}
-
-fn tell(name: Name, message: Str) {
-  shared_state.change(Shared, (state, tx) => state.tell(edit tx, name, message))
 }
 
 pub fn send_goodbye(socket: net.Conn, reason: listener.EndReason) {
