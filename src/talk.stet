@@ -9,19 +9,17 @@ import ./colony { Shared }
 import ./command { Command, Name }
 import ./dispatch
 import ./help
+import ./silence
 
 const max_line_size = 1024
 const goodbye = "Goodbye.\n"
-
-// A player is dropped once neither they nor their partner has typed for this long.
-const player_idle_timeout = 1h
 
 // Nobody types this fast. A script that does is slowed, so that it can't bury its partner in news
 // or keep the server busy.
 const line_rate = BucketLimit { n: 10, per: 1s, burst: 40 }
 
 pub const options: listener.Options = listener.Options {
-  idle_timeout: 5m,
+  idle_timeout: silence.limit_at_name_prompt,
   shutdown_timeout: 4s,
   files_per_connection: 0,
   memory_per_connection: 160 << 10,  // A full outbox, and another that's being sent.
@@ -39,7 +37,6 @@ pub fn handle_connection(edit connection: listener.Connection) {
   connection.send(help.banner)
   var allowance = Bucket.full(line_rate, Clock.monotonic())
   visit = ask_name(edit connection, edit allowance) else return connection.send(goodbye)
-  connection.idle_timeout = forever  // The listener knows nothing of partners.
   dispatch.tell(visit.name, help.welcome(visit.name))
   var probe = Probe {}
   loop {
@@ -88,25 +85,10 @@ fn next_line(edit connection: listener.Connection, edit probe: Probe, name: Name
     if outbox.is_last { return none }
 
     connection.mark_idle()
-    event = connection.wait_for_more_input_or(
-      colony.output_added(name),
-      time_left(name),
-      () => shared_state.read(Shared, state => state.has_output(name)),
-    )
-
-    if event is :input {
-      shared_state.change(Shared, (state, _) => state.note_typing(name, Clock.monotonic()))
-      if is_line_over(connection.buffered()) {
-        return connection.read_line(max_line_size).utf8_lossy()
-      }
-    } else if time_left(name) <= 0s {
-      fail listener.EndReason.idle
+    if silence.wait_for_typing(edit connection, name) and is_line_over(connection.buffered()) {
+      return connection.read_line(max_line_size).utf8_lossy()
     }
   }
-}
-
-fn time_left(name: Name) -> Duration {
-  shared_state.read(Shared, state => state.typed_at(name)) + player_idle_timeout - Clock.monotonic()
 }
 
 // Whether the first line has ended or is too long already, so that `read_line` won't wait. That
