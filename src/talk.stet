@@ -1,7 +1,6 @@
 // Handles one connection. Replies and news both go through the player's outbox, and only this task
 // writes to the socket, so they stay in order and a slow client delays nobody else.
 import net
-import rate_limit { Bucket, BucketLimit }
 import shared_state
 import tasks
 import server/listener
@@ -10,13 +9,10 @@ import ./command { Command, Name }
 import ./dispatch
 import ./help
 import ./silence
+import ./throttle { Throttle }
 
 const max_line_size = 1024
 const goodbye = "Goodbye.\n"
-
-// Nobody types this fast. A script that does is slowed, so that it can't bury its partner in news
-// or keep the server busy.
-const line_rate = BucketLimit { n: 10, per: 1s, burst: 40 }
 
 pub const options: listener.Options = listener.Options {
   idle_timeout: silence.limit_at_name_prompt,
@@ -35,14 +31,14 @@ fn depart(name: Name) {
 
 pub fn handle_connection(edit connection: listener.Connection) {
   connection.send(help.banner)
-  var allowance = Bucket.full(line_rate, Clock.monotonic())
-  visit = ask_name(edit connection, edit allowance) else return connection.send(goodbye)
+  var pacing = Throttle()
+  visit = ask_name(edit connection, edit pacing) else return connection.send(goodbye)
   dispatch.tell(visit.name, help.welcome(visit.name))
   var probe = Probe {}
   loop {
     line = next_line(edit connection, edit probe, visit.name) else return
     since = Clock.monotonic()
-    wait_for_turn(edit connection, edit allowance)
+    pacing.wait_for_turn(edit connection)
     if dispatch.answer(visit.name, line) is :quit { return connection.send(goodbye) }
     wait_for_save(edit connection, visit.name)
     probe.busy_time += Clock.monotonic() - since
@@ -50,11 +46,11 @@ pub fn handle_connection(edit connection: listener.Connection) {
 }
 
 // Returns none if the player quits.
-fn ask_name(edit connection: listener.Connection, edit allowance: Bucket) -> Visit? {
+fn ask_name(edit connection: listener.Connection, edit pacing: Throttle) -> Visit? {
   loop {
     connection.mark_idle()
     line = connection.read_line(max_line_size).utf8_lossy()
-    wait_for_turn(edit connection, edit allowance)
+    pacing.wait_for_turn(edit connection)
 
     // Any other command's word is free to be a name.
     asked: Command? = command.parse(line) catch _ { none }
@@ -94,13 +90,6 @@ fn next_line(edit connection: listener.Connection, edit probe: Probe, name: Name
 // Whether the first line has ended or is too long already, so that `read_line` won't wait. That
 // allows one more byte, for a carriage return.
 fn is_line_over(input: [u8]) -> Bool { input.has('\n') or input.size > max_line_size + 1 }
-
-fn wait_for_turn(edit connection: listener.Connection, edit allowance: Bucket) {
-  while allowance.try_take(line_rate, Clock.monotonic()) is :wait(delay) {
-    connection.flush()
-    if tasks.sleep(delay) is not :woke { fail listener.EndReason.aborted }
-  }
-}
 
 pub fn send_goodbye(socket: net.Conn, reason: listener.EndReason) {
   message = match reason {
