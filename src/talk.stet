@@ -1,5 +1,9 @@
-// Handles one connection. Replies and news both go through the player's outbox, and only this task
-// writes to the socket, so they stay in order and a slow client delays nobody else.
+// Handles one connection: it asks for a name, and then takes turns at sending the player's messages
+// and answering their next line. Only this task writes to the socket, so a slow client delays
+// nobody else.
+//
+// Once there's a name, answers and news both go through the player's outbox, which keeps them in
+// order. Only a goodbye, and the two lines that hang_up.stet makes up, are written directly.
 import net
 import shared_state
 import tasks
@@ -7,6 +11,7 @@ import server/listener
 import ./colony { Shared }
 import ./command { Command, Name }
 import ./dispatch
+import ./hang_up
 import ./help
 import ./silence
 import ./throttle { Throttle }
@@ -34,15 +39,7 @@ pub fn handle_connection(edit connection: listener.Connection) {
   var pacing = Throttle()
   visit = ask_name(edit connection, edit pacing) else return connection.send(goodbye)
   dispatch.tell(visit.name, help.welcome(visit.name))
-  var probe = Probe {}
-  loop {
-    line = next_line(edit connection, edit probe, visit.name) else return
-    since = Clock.monotonic()
-    pacing.wait_for_turn(edit connection)
-    if dispatch.answer(visit.name, line) is :quit { return connection.send(goodbye) }
-    wait_for_save(edit connection, visit.name)
-    probe.busy_time += Clock.monotonic() - since
-  }
+  converse(edit connection, edit pacing, visit.name)
 }
 
 // Returns none if the player quits.
@@ -73,18 +70,40 @@ fn ask_name(edit connection: listener.Connection, edit pacing: Throttle) -> Visi
   }
 }
 
-// Sends the player's messages until a line arrives. Returns none if they've fallen too far behind.
-fn next_line(edit connection: listener.Connection, edit probe: Probe, name: Name) -> Text? {
+// Returns once the player has quit, or has fallen too far behind.
+fn converse(edit connection: listener.Connection, edit pacing: Throttle, name: Name) {
+  var watch = hang_up.Watch()
   loop {
     outbox = shared_state.change(Shared, (state, _) => state.take_outbox(name))
-    probe.send(edit connection, outbox.text)
-    if outbox.is_last { return none }
+    connection.send(outbox.text)
+    watch.note_sent(outbox.text)
+    watch.probe_or_refuse_blanks(edit connection)
+    if outbox.is_last { return }
 
-    connection.mark_idle()
-    if silence.wait_for_typing(edit connection, name) and is_line_over(connection.buffered()) {
-      return connection.read_line(max_line_size).utf8_lossy()
-    }
+    line = next_line(edit connection, name) else continue
+    next = watch.time(() => answer(edit connection, edit pacing, name, line))
+    if next is :quit { return connection.send(goodbye) }
   }
+}
+
+fn answer(
+  edit connection: listener.Connection,
+  edit pacing: Throttle,
+  name: Name,
+  line: Str,
+) -> dispatch.Next {
+  pacing.wait_for_turn(edit connection)
+  next = dispatch.answer(name, line)
+  if next is :carry_on { hang_up.wait_for_save(edit connection, name) }
+  next
+}
+
+// Returns none if there's no whole line yet, so that messages needn't wait for one.
+fn next_line(edit connection: listener.Connection, name: Name) -> Text? {
+  connection.mark_idle()
+  has_typed = silence.wait_for_typing(edit connection, name)
+  if not has_typed or not is_line_over(connection.buffered()) { return none }
+  connection.read_line(max_line_size).utf8_lossy()
 }
 
 // Whether the first line has ended or is too long already, so that `read_line` won't wait. That
@@ -101,41 +120,4 @@ pub fn send_goodbye(socket: net.Conn, reason: listener.EndReason) {
   }
 
   _ = Net.write(socket, message)
-}
-
-// ## Noticing a hang-up
-//
-// A player's close waits behind their lines, and looks just like that of a client that has only
-// finished sending. Nothing but writing tells them apart: the second write to a closed connection
-// fails. So whatever keeps this task busy for long, it has to write something meanwhile.
-
-const max_busy_time = 500ms
-const max_quiet_save = 1s
-
-// What has happened since the last write that was made for that reason. `busy_time` is how long the
-// player's lines have taken, including their waits for a turn.
-data Probe { busy_time: Duration = 0s, has_sent: Bool = false }
-
-fn Probe.send(edit self, edit connection: listener.Connection, text: Str) {
-  connection.send(text)
-  if text != "" { @has_sent = true }
-  if @busy_time < max_busy_time { return }
-
-  // Every other line has an answer.
-  if not @has_sent { connection.send("! That's too many blank lines.\n") }
-  connection.flush()
-  self = Probe {}
-}
-
-// A follower's next line waits until their trip's place has been announced.
-fn wait_for_save(edit connection: listener.Connection, name: Name) {
-  while not colony.output_added(name).wait_until(
-    max_quiet_save,
-    () => shared_state.read(Shared, state => not state.is_saving(name)),
-  ) {
-    if tasks.is_canceled() { fail listener.EndReason.aborted }
-    if Net.peek(connection.socket) is :quiet { continue }  // No close is on its way.
-    connection.send("Still saving that trip...\n")
-    connection.flush()
-  }
 }
