@@ -166,7 +166,7 @@ pub fn Colony.follow(edit self, edit tx: Tx, name: Name, wanted: Name?) {
 pub fn Colony.practice(edit self, edit tx: Tx, name: Name, role: Role, puzzle: Puzzle) {
   @check_is_free(name)
   @players.at_to_edit(name).host = name
-  game = Game.for_practice(puzzle, role)
+  game = Game(puzzle, practice: role)
   @pairs.put(name, match role {
     :leader => Pair { game, leader: name }
     :follower => Pair { game, follower: name }

@@ -64,12 +64,13 @@ pub type Feat { pub readonly map: MapNumber, pub readonly score: Score, game: Pr
 // unless it was practice.
 pub data News { leader: Text = "", follower: Text = "", feat: Feat? = none }
 
-pub fn Game.new(take puzzle: Puzzle) -> Game {
-  claim result.lesson is none and result.book.rules.is_empty() and result.practice is none
+pub fn Game.new(take puzzle: Puzzle, practice: Role? = none) -> Game {
+  claim result.lesson is none and result.book.rules.is_empty() and result.practice == practice
+  claim result.run.is_paused == (practice == :follower)
   claim result.last_release is none and result.visited == [puzzle.field.nest]
 
-  run = Tandem(puzzle.field)
-  Game { puzzle: Frozen.of(puzzle), run, visited: [run.pose.place] }
+  run = if practice == :follower { old_ants_run(puzzle) } else { Tandem(puzzle.field) }
+  Game { puzzle: Frozen.of(puzzle), run, visited: [run.pose.place], practice }
 }
 
 pub fn Game.map_number(self) -> MapNumber { @puzzle.number }
@@ -269,6 +270,8 @@ pub fn Game.play_follower(edit self, move: FollowerMove) -> News {
   }
 }
 
+const prompt_to_go = "Type go when you're ready."
+
 fn Game.tap(edit self) -> News {
   view = pictures.close_up(@glimpse())
   if @run.is_paused { return News { follower: view } }
@@ -276,7 +279,7 @@ fn Game.tap(edit self) -> News {
   @run.pause()
   News {
     leader: "Tap tap! Your follower asks for a pause, after {steps(@run.walked.size)}.",
-    follower: "You tap, and your leader waits.\n{view}\nType go when you're ready.",
+    follower: "You tap, and your leader waits.\n{view}\n{prompt_to_go}",
   }
 }
 

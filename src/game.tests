@@ -144,7 +144,7 @@ test "a release names the first step of the leader's route that the ant didn't t
 
 test "the old ant leads along the hint's route on every map, and earns nobody a place" {
   puzzle = atlas.make(each(1..=atlas.map_count))
-  var game = Game.for_practice(puzzle, :follower)
+  var game = Game(puzzle, practice: :follower)
   expect not game.is_moving()
   _ = game.play_follower(:go)
   while game.is_moving() { _ = game.advance() }
@@ -164,7 +164,7 @@ fn lead_to_food(edit game: Game, path: [Heading]) -> Thought {
 
 test "an answer is dropped if the leader has gone home, whatever they've walked since" {
   puzzle = Puzzle.checked(1, meadow_from(["N.F", "..."]), Rulebook()) else panic("it's solved")
-  var game = Game.for_practice(puzzle, :leader)
+  var game = Game(puzzle, practice: :leader)
   early = lead_to_food(edit game, [:east, :east])
   _ = game.play_leader(:home)
   expect game.hear_old_ant(early).leader == ""
@@ -176,7 +176,7 @@ test "an answer is dropped if the leader has gone home, whatever they've walked 
   expect game.hear_old_ant(late).leader == ""
 
   // Nor does it reach a later game, whether that's practice or not.
-  var next = each(Game(puzzle), Game.for_practice(puzzle, :leader))
+  var next = each(Game(puzzle), Game(puzzle, practice: :leader))
   expect next.hear_old_ant(late).leader == ""
 }
 
@@ -238,7 +238,7 @@ test "a replay is the same on a map that has only rock where the follower hasn't
   rules: List<rulebook.Rule>,
 ) {
   puzzle = atlas.make(map)
-  var game = Game.for_practice(puzzle, :follower)
+  var game = Game(puzzle, practice: :follower)
   _ = game.play_follower(:go)
   while game.is_moving() { _ = game.advance() }
   for rule in rules { _ = game.book.write(rule) }

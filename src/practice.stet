@@ -3,15 +3,6 @@ part of game
 
 const unranked = "That was practice, so it isn't on the board."
 
-pub fn Game.for_practice(take puzzle: Puzzle, role: Role) -> Game {
-  claim result.lesson is none and result.book.rules.is_empty() and result.practice == role
-  claim result.run.is_paused == (role is :follower)
-  claim result.last_release is none and result.visited == [puzzle.field.nest]
-
-  run = if role is :follower { old_ants_run(puzzle) } else { Tandem(puzzle.field) }
-  Game { puzzle: Frozen.of(puzzle), run, visited: [run.pose.place], practice: role }
-}
-
 pub fn Game.practice_opening(self) -> News {
   news = @opening(leader: "the old ant", follower: "The old ant")
   if @practice == :leader { return News { leader: "{@leader_view()}\n{news.leader}" } }
@@ -20,7 +11,6 @@ pub fn Game.practice_opening(self) -> News {
 
 // ## The old ant leads
 
-const prompt_to_go = "Type go when you're ready."
 const home_tip = "Later, you can type home to be led again."
 
 // The follower's `home`, which only the old ant heeds.
