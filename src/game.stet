@@ -42,7 +42,7 @@ pub type Game {
 
   // Only a step shows the follower new ground, and only the follower's moves make a release.
   claim every method except [advance] { @visited == old @visited }
-  claim every method except [play_follower] { @last_release == old @last_release }
+  claim every method except [play_follower, release] { @last_release == old @last_release }
 
   // The old ant owes an answer only to a leader who is still at the food.
   claim if @is_answer_due {
@@ -261,11 +261,7 @@ pub fn Game.play_follower(edit self, move: FollowerMove) -> News {
       News { follower: @book.listing() }
     }
     :rules => News { follower: @book.listing() }
-    :release => {
-      news = @release()
-      @last_release = Release { book: @book, visited: @visited }
-      news
-    }
+    :release => @release()
     :replay => News { follower: @replay() }
   }
 }
@@ -283,7 +279,16 @@ fn Game.tap(edit self) -> News {
   }
 }
 
-fn Game.release(self) -> News {
+// ## Releasing an ant
+
+fn Game.release(edit self) -> News {
+  // It's recorded for a replay, unless it's refused.
+  claim if succeeds {
+    @last_release == Release { book: @book, visited: @visited }
+  } else {
+    @last_release == old @last_release
+  }
+
   claim if succeeds and result.feat is some(feat) {
     feat.map == @puzzle.number and is_score_of(self, feat.score)
   }
@@ -295,18 +300,22 @@ fn Game.release(self) -> News {
   }
 
   lesson = @lesson else refuse("Your leader has to show you the food first.")
+  @last_release = Release { book: @book, visited: @visited }
   trip = lone_ant.walk(@puzzle.field, @book)
-  verdict = "A new ant sets out by the rules alone...\n{@verdict(trip)}"
-  trail = pictures.overview(@puzzle.field, trip.places(), trip.last_ant().pose)
-  leader: Text = "{@book.listing()}\n{trail}\n{verdict}\nTo show another route, type home."
-  follower: Text = "{verdict}\n{comparison(trip, lesson)}"
-  if trip.ending is :lost { return News { leader, follower } }
-  if @practice is not none {
-    return News { leader: "{leader}\n{unranked}", follower: "{follower}\n{unranked}" }
+  News {
+    leader: @report_to_leader(@book, trip),
+    follower: @report(trip, comparison(trip, lesson)),
+    feat: @feat(trip),
   }
+}
 
+// What a trip by the follower's rules has earned.
+fn Game.feat(self, trip: Trip) -> Feat? {
+  proved require @lesson is not none and trip == lone_ant.walk(@puzzle.field, @book)
+
+  if trip.ending is :lost or @practice is not none { return none }
   score = Score { steps: trip.steps(), rules: @book.rules.size }
-  News { leader, follower, feat: Feat { map: @puzzle.number, score, game: proof_only(self) } }
+  Feat { map: @puzzle.number, score, game: proof_only(self) }
 }
 
 // A score is the number of steps that a lone ant takes to first reach the food by these rules.
@@ -324,6 +333,18 @@ fn Game.replay(self) -> Text {
   release = @last_release else refuse("Release an ant first.")
   trip = lone_ant.walk(@puzzle.field, release.book)
   "{release.in_words(@puzzle.field)}\n{@verdict(trip)}"
+}
+
+// Only the leader is shown the ant's trail.
+fn Game.report_to_leader(self, book: Rulebook, trip: Trip) -> Text {
+  trail = pictures.overview(@puzzle.field, trip.places(), trip.last_ant().pose)
+  "{book.listing()}\n{trail}\n{@report(trip, "To show another route, type home.")}"
+}
+
+// Both players hear how the trip ended, and then a remark that's meant for one of them.
+fn Game.report(self, trip: Trip, remark: Str) -> Text {
+  told: Text = "A new ant sets out by the rules alone...\n{@verdict(trip)}\n{remark}"
+  if trip.ending is :fed and @practice is not none { "{told}\n{unranked}" } else { told }
 }
 
 fn Game.verdict(self, trip: Trip) -> Text {

@@ -78,12 +78,10 @@ pub fn Game.hear_old_ant(edit self, thought: Thought) -> News fails nothing {
   News { leader }
 }
 
+// The old ant's rules are reported just as a human follower's are at a release.
 fn Game.answer_in_words(self, answer: old_ant.Answer) -> Text {
   match answer {
-    :rules(book) => {
-      news = Game { ..self, book }.release() catch _ { panic("the pair has reached the food") }
-      news.leader
-    }
+    :rules(book) => @report_to_leader(book, lone_ant.walk(@puzzle.field, book))
     :stumped(step) => @stumped_at(step)
   }
 }
