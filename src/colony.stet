@@ -3,7 +3,7 @@
 import shared_state { KeyQueue, Queue, SharedState, Table, Tx, Visitor }
 import tasks
 import ./atlas { Puzzle }
-import ./command { FollowerMove, LeaderMove, Name, Role, refuse }
+import ./command { Move, Name, Role, refuse }
 import ./game { Game, News, Question, Thought }
 import ./help
 import ./scores { Finish }
@@ -196,33 +196,25 @@ pub fn Colony.is_following(self, name: Name) -> Bool {
   @players.at(name).host is some(host) and @pairs.at(host).follower == name
 }
 
-pub fn Colony.play_leader(edit self, edit tx: Tx, name: Name, move: LeaderMove) {
+pub fn Colony.play(edit self, edit tx: Tx, name: Name, move: Move) {
   host = @host_of(name)
-  if @is_following(name) {
-    if move is not :home { refuse("Only the leader can do that.") }
-    news = @pairs.at_to_edit(host).game.lead_again()
-    return @tell_pair(edit tx, host, news)
+  role: Role = if @is_following(name) { :follower } else { :leader }
+  if move is :as_leader(:walk(_)) and @waiting.has(name) {
+    refuse("Wait for a follower before you set off.")
   }
 
-  if move is :walk(_) and @waiting.has(name) { refuse("Wait for a follower before you set off.") }
-  news = @pairs.at_to_edit(host).game.play_leader(move)
-  @tell_pair(edit tx, host, news)
-}
+  edit game = @pairs.at_to_edit(host).game
+  news = match (role, move) {
+    (:leader, :as_leader(own)) => game.play_leader(own)
+    (:leader, :as_follower(_)) => refuse("Only the follower can do that.")
+    (:follower, :as_follower(own)) => game.play_follower(own)
+    (:follower, :as_leader(wanted)) => game.ask_leader(wanted)
+  }
 
-pub fn Colony.play_follower(edit self, edit tx: Tx, name: Name, move: FollowerMove) {
-  host = @host_of(name)
-  if not @is_following(name) { refuse("Only the follower can do that.") }
-  news = @pairs.at_to_edit(host).game.play_follower(move)
   @tell_pair(edit tx, host, news)
-  feat = news.feat else return
-  @save_count += 1
-  @players.at_to_edit(name).saving = @save_count
-  @saves.push_back(Save {
-    number: @save_count,
-    finish: Finish { leader: host, follower: name, feat },
-  })
-
-  tx.wake_all(save_added)
+  if news.feat is some(feat) {
+    @queue_save(edit tx, Finish { leader: host, follower: name, feat })
+  }
 }
 
 pub fn Colony.moving_hosts(self) -> List<Name> {
@@ -244,6 +236,13 @@ pub fn Colony.advance(edit self, edit tx: Tx, host: Name) {
 // ## Saving trips
 
 pub const save_added = tasks.Notify.new()
+
+fn Colony.queue_save(edit self, edit tx: Tx, take finish: Finish) {
+  @save_count += 1
+  @players.at_to_edit(finish.follower).saving = @save_count
+  @saves.push_back(Save { number: @save_count, finish })
+  tx.wake_all(save_added)
+}
 
 pub fn Colony.next_save(edit self) -> Save? { @saves.pop_front() }
 

@@ -24,10 +24,12 @@ pub type Command =
   | scores(MapNumber?)
   | quit
   | blank
-  | as_leader(LeaderMove)
-  | as_follower(FollowerMove)
+  | play(Move)
 
 pub type Role = leader | follower
+
+// A move in a game, by the part that it belongs to. Anyone can type either kind.
+pub type Move = as_leader(LeaderMove) | as_follower(FollowerMove)
 pub type LeaderMove = map | hint | walk(List<Heading>) | stop | home
 pub type FollowerMove = tap | go | write(Rule) | erase(Int) | rules | release | replay
 
@@ -57,6 +59,12 @@ pub fn parse(line: Str) -> Command {
     ["scores"] => :scores(none)
     ["scores", number] => :scores(parse_map_number(number))
     ["quit"] => :quit
+    else => :play(parse_move(words))
+  }
+}
+
+fn parse_move(words: [Str]) -> Move {
+  match words {
     ["map"] => :as_leader(:map)
     ["hint"] => :as_leader(:hint)
     ["walk", ..] => :as_leader(:walk(parse_path(words[1..]) else refuse(path_example)))

@@ -4,7 +4,7 @@ expect parse("  WHO ") == :who
 expect parse("lead 99") == :lead(99)
 expect parse(each("who else", "lead 0", "lead 100", "lead x", "follow a.b")) fails Refusal { .. }
 
-expect parse("walk E2 north s1") == :as_leader(:walk([:east, :east, :north, :south]))
+expect parse("walk E2 north s1") == :play(:as_leader(:walk([:east, :east, :north, :south])))
 
 test "a path has to be headings and counts" {
   path = each("", "e0", "e-1", "e 4", "4", "up", "eé", "e1x", "e99999999999999999999")
@@ -16,10 +16,10 @@ test "any line is either a command or refused" (start: u8, rest: Text) {
   _ = parse("{verbs[Int(start) % verbs.size]}{rest}") catch refusal { expect refusal.reason != "" }
 }
 
-expect parse("go") == :as_follower(:go)
+expect parse("go") == :play(:as_follower(:go))
 
 expect parse(each("Turn left at MOSS", "go straight at twig then keen", "back at rock"))
-  is :as_follower(:write(_))
+  is :play(:as_follower(:write(_)))
 
 expect parse("turn left") fails Refusal { reason: rule_grammar }
 

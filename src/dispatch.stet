@@ -4,7 +4,7 @@ import cores
 import shared_state
 import ./atlas { MapNumber, Puzzle }
 import ./colony { Shared }
-import ./command { Command, FollowerMove, Name, refuse }
+import ./command { Command, Move, Name, refuse }
 import ./game { Game }
 import ./help
 import ./scores { database }
@@ -38,11 +38,9 @@ fn carry_out(name: Name, asked: Command) -> Next {
     :scores(some(map)) => tell(name, database.state().board_in_words(map))
     :quit => return :quit
     :blank => if shared_state.read(Shared, state => state.is_following(name)) {
-      play_follower(name, :tap)
+      play(name, :as_follower(:tap))
     }
-    :as_leader(move) =>
-      shared_state.change(Shared, (state, tx) => state.play_leader(edit tx, name, move))
-    :as_follower(move) => play_follower(name, move)
+    :play(move) => play(name, move)
   }
 
   :carry_on
@@ -53,8 +51,8 @@ fn make_map(number: MapNumber) -> Puzzle {
   cores.compute(() => atlas.make(number)) else refuse("The server is busy. Try again.")
 }
 
-fn play_follower(name: Name, move: FollowerMove) {
-  shared_state.change(Shared, (state, tx) => state.play_follower(edit tx, name, move))
+fn play(name: Name, move: Move) {
+  shared_state.change(Shared, (state, tx) => state.play(edit tx, name, move))
 }
 
 pub fn tell(name: Name, message: Str) {

@@ -4,8 +4,9 @@ test "every map can be played to par by the route in its hint" {
   puzzle = atlas.make(each(1..=atlas.map_count))
   var game = Game(puzzle)
   hint = game.play_leader(:hint).leader
-  :as_leader(walk) = command.parse(hint.cut_text("par: ").1 else panic("the hint has no path"))
-    else panic("the hint isn't a leader's move")
+  :play(:as_leader(walk)) = command.parse(
+    hint.cut_text("par: ").1 else panic("the hint has no path")
+  ) else panic("the hint isn't a leader's move")
   _ = game.play_leader(walk)
   while game.is_moving() { _ = game.advance() }
   for rule in puzzle.solution.rules { _ = game.play_follower(:write(rule)) }

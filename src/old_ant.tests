@@ -12,7 +12,7 @@ fn route_of(field: Meadow, path: [Heading]) -> List<Place> {
 }
 
 fn path_of(words: Str) -> List<Heading> {
-  :as_leader(:walk(path)) = command.parse("walk {words}") else panic("that isn't a path")
+  :play(:as_leader(:walk(path))) = command.parse("walk {words}") else panic("that isn't a path")
   path
 }
 

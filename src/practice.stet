@@ -13,14 +13,14 @@ pub fn Game.practice_opening(self) -> News {
 
 const home_tip = "Later, you can type home to be led again."
 
-// The follower's `home`, which only the old ant heeds.
-pub fn Game.lead_again(edit self) -> News {
+// Any follower may type one of the leader's moves. Only the old ant heeds one, and only `home`.
+pub fn Game.ask_leader(edit self, move: LeaderMove) -> News {
   // It can't end a pause, or move the pair during one.
-  claim fails == (@practice != :follower or old @run.is_paused)
+  claim fails == (@practice != :follower or move is not :home or old @run.is_paused)
   claim if fails { @run == old @run }
   claim if succeeds { @run.is_paused and @run.pose == @puzzle.field.start() }
 
-  if @practice != :follower { refuse("Only the leader can do that.") }
+  if @practice != :follower or move is not :home { refuse("Only the leader can do that.") }
   if @run.is_paused { refuse("You're in a pause. Type go first.") }
   @run = old_ants_run(@puzzle)
   News { follower: "{@back_at_nest()}\n{prompt_to_go}" }

@@ -58,8 +58,8 @@ fn hear_own_move(edit game: Game, move: FollowerMove) -> Heard {
   :news(news.follower)
 }
 
-fn hear_own_home(edit game: Game) -> Heard {
-  news = game.lead_again() catch refusal { return :refusal(refusal.reason) }
+fn hear_own_request(edit game: Game, move: LeaderMove) -> Heard {
+  news = game.ask_leader(move) catch refusal { return :refusal(refusal.reason) }
   :news(news.follower)
 }
 
@@ -117,11 +117,13 @@ pub fn a_replay_tells_no_more(edit here: Game, edit there: Game) -> ProofOnly<Bo
 
 // These can move the pair, so the follower may also be told what's near it afterward.
 
-pub fn its_own_home_tells_no_more(edit here: Game, edit there: Game) -> Bool fails nothing {
+pub fn its_own_request_tells_no_more(edit here: Game, edit there: Game, move: LeaderMove) -> Bool
+    fails nothing {
   claim result
 
   if here.knowledge() != there.knowledge() { return true }
-  hear_own_home(edit here) == hear_own_home(edit there) or here.knowledge() != there.knowledge()
+  hear_own_request(edit here, move) == hear_own_request(edit there, move)
+    or (move is :home and here.knowledge() != there.knowledge())
 }
 
 pub fn a_leader_move_tells_no_more(edit here: Game, edit there: Game, move: LeaderMove) -> Bool
