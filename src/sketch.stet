@@ -1,5 +1,7 @@
 // What a search has settled so far about a rulebook that it's looking for. A sketch says what the
 // ant does, and not how the rules are worded, so one sketch stands for many rulebooks.
+part sketch_proofs
+
 import ./meadow { Senses, Turn }
 import ./rulebook { Cue, Decision, Mood, Rule, Rulebook, Trigger }
 
@@ -22,47 +24,6 @@ pub type Sketch { facts: [Facts; 6] = [[Fact.open; 3]; 6], pub readonly size: In
       + rules_needed(@facts[3])
       + rules_needed(@facts[4])
       + rules_needed(@facts[5])
-
-pub spec fn Sketch.fits(self, book: Rulebook) -> Bool {
-  opaque
-  every cue: Cue {
-    every mood: Mood { is_true(@fact(cue, mood), book, cue, mood) }
-  }
-}
-
-pub spec fn is_true(fact: Fact, book: Rulebook, cue: Cue, mood: Mood) -> Bool {
-  ruling = book.ruling(cue, mood)
-  match fact {
-    :open => true
-    :rule(decision) => ruling == decision
-    :no_rule => ruling is none
-    :idle => ruling is none or ruling == carry_on(mood)
-  }
-}
-
-// How many more times its facts could be narrowed, which is what ends a search.
-pub spec fn Sketch.leeway(self) -> Int {
-  opaque
-
-  claim 0 <= result <= 36
-
-  leeway_of(@facts[0])
-    + leeway_of(@facts[1])
-    + leeway_of(@facts[2])
-    + leeway_of(@facts[3])
-    + leeway_of(@facts[4])
-    + leeway_of(@facts[5])
-}
-
-spec fn leeway_of(facts: Facts) -> Int { facts[0].leeway() + facts[1].leeway() + facts[2].leeway() }
-
-pub spec fn Fact.leeway(self) -> Int {
-  match self {
-    :open => 2
-    :idle => 1
-    :rule(_) | :no_rule => 0
-  }
-}
 
 pub fn Sketch.new() -> Sketch {
   claim result.size == 0 and every book: Rulebook { result.fits(book) }
@@ -91,24 +52,6 @@ pub fn Sketch.with_fact(self, cue: Cue, mood: Mood, fact: Fact) -> Sketch {
   Sketch { facts, size: @size + rules_needed(facts[row(cue)]) - rules_needed(@facts[row(cue)]) }
 }
 
-pub proof fn a_fact_narrows_a_sketch(
-  sketch: Sketch,
-  book: Rulebook,
-  cue: Cue,
-  mood: Mood,
-  fact: Fact,
-) {
-  spec narrowed = sketch.with_fact(cue, mood, fact)
-  spec was_true = is_true(sketch.fact(cue, mood), book, cue, mood)
-
-  claim if sketch.fits(book) { was_true }
-  claim if was_true {
-    narrowed.fits(book) == (sketch.fits(book) and is_true(fact, book, cue, mood))
-  }
-
-  claim if narrowed.fits(book) { is_true(fact, book, cue, mood) }
-}
-
 // ## Following a sketch
 
 pub fn carry_on(mood: Mood) -> Decision { Decision { turn: :straight, mood } }
@@ -134,48 +77,7 @@ pub fn Sketch.decide(self, senses: Senses, mood: Mood) -> Outlook {
   }
 }
 
-pub proof fn decides_as_its_books_do(sketch: Sketch, book: Rulebook, senses: Senses, mood: Mood) {
-  require sketch.fits(book)
-
-  claim match sketch.decide(senses, mood) {
-    :decided(decision) => book.decide(senses, mood) == decision
-    :depends_on(cue) => if book.ruling(cue, mood) is some(decision) {
-      book.decide(senses, mood) == decision
-    }
-  }
-
-  rulebook.rulings_decide(book, senses, mood)
-}
-
 // ## Counting the rules
-
-pub proof fn no_book_is_smaller(sketch: Sketch, book: Rulebook) {
-  require sketch.fits(book)
-
-  claim sketch.size <= book.rules.size
-
-  // No rule serves two cues, so each cue's rules can be counted apart.
-  rulebook.each_rule_has_one_cue(book)
-  no_cue_takes_fewer(sketch, book, :underfoot(:acorn))
-  no_cue_takes_fewer(sketch, book, :underfoot(:clover))
-  no_cue_takes_fewer(sketch, book, :underfoot(:moss))
-  no_cue_takes_fewer(sketch, book, :underfoot(:petal))
-  no_cue_takes_fewer(sketch, book, :underfoot(:twig))
-  no_cue_takes_fewer(sketch, book, :rock_ahead)
-}
-
-proof fn no_cue_takes_fewer(sketch: Sketch, book: Rulebook, cue: Cue) {
-  require sketch.fits(book)
-
-  claim rules_needed(sketch.facts[row(cue)]) <= book.size_for(cue)
-
-  rulebook.each_trigger_takes_a_rule(book, cue)
-
-  // The rest is a matter of cases, on the three facts and the four rules that could make them true.
-  prove is_true(sketch.fact(cue, :calm), book, cue, :calm)
-    and is_true(sketch.fact(cue, :keen), book, cue, :keen)
-    and is_true(sketch.fact(cue, :wary), book, cue, :wary)
-}
 
 // A rule for each mood that needs one will always do. A rule with no `if` may stand for several,
 // unless some mood has to have no rule.
