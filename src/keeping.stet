@@ -1,9 +1,9 @@
 // Tests whether a lone ant keeps to a route.
 part keeping_proofs
 
-import ./lone_ant { Ant, ant_after }
+import ./lone_ant { ant_after }
 import ./meadow { Meadow, Place }
-import ./rulebook { Mood, Rulebook }
+import ./rulebook { Rulebook }
 import ./tandem
 
 // Sends out a real lone ant, to see whether it has kept to that many steps of the route by then.

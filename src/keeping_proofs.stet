@@ -68,49 +68,3 @@ pub proof fn what_is_trodden_is_kept(field: Meadow, route: [Place], book: Rulebo
 
   if steps > 0 { what_is_trodden_is_kept(field, route, book, steps - 1) }
 }
-
-// ## Keen and wary can swap names
-
-// The first mood other than calm that the ant has had, if it has had one.
-pub spec fn first_mood(field: Meadow, book: Rulebook, steps: Int) -> Mood {
-  if steps <= 0 { return :calm }
-  first = first_mood(field, book, steps - 1)
-  if first is :calm { ant_after(field, book, steps).mood } else { first }
-}
-
-pub proof fn a_first_mood_stays(field: Meadow, book: Rulebook, early: Int, late: Int) {
-  claim if early <= late and first_mood(field, book, early) is :wary {
-    first_mood(field, book, late) is :wary
-  }
-
-  if early < late and late > 0 { a_first_mood_stays(field, book, early, late - 1) }
-}
-
-proof fn swapping_keeps_the_trail(field: Meadow, book: Rulebook, steps: Int) {
-  spec ant = ant_after(field, book, steps)
-
-  claim ant_after(field, book.swapped(), steps) == Ant { pose: ant.pose, mood: ant.mood.swapped() }
-
-  if steps > 0 {
-    swapping_keeps_the_trail(field, book, steps - 1)
-    before = ant_after(field, book, steps - 1)
-    rulebook.swapping_keeps_each_decision(book, field.sense(before.pose), before.mood)
-  }
-}
-
-proof fn swapping_keeps_the_loop(field: Meadow, book: Rulebook, steps: Int) {
-  claim is_lost_at(field, book.swapped(), steps) == is_lost_at(field, book, steps)
-
-  swapping_keeps_the_trail(field, book, steps)
-}
-
-pub proof fn swapping_keeps_the_route(field: Meadow, route: [Place], book: Rulebook, steps: Int) {
-  claim kept_after(field, route, book.swapped(), steps) == kept_after(field, route, book, steps)
-  claim first_mood(field, book.swapped(), steps) == first_mood(field, book, steps).swapped()
-
-  if steps > 0 {
-    swapping_keeps_the_route(field, route, book, steps - 1)
-    swapping_keeps_the_loop(field, book, steps - 1)
-    swapping_keeps_the_trail(field, book, steps - 1)
-  }
-}

@@ -3,12 +3,12 @@
 // The search walks an ant along the route by a sketch of its rules. Where the sketch doesn't say
 // what the ant does, it tries each thing that a rule could say. It gives up on an ant that strays,
 // is lost, needs too many rules or can no longer beat the best so far.
-part old_ant_proofs
+part mood_swap_proofs, old_ant_proofs
 
-import ./keeping { first_mood, kept_after }
+import ./keeping { is_lost_at, kept_after }
 import ./lone_ant { Ant, Trip, ant_after, ant_number }
-import ./meadow { Meadow, Place, Pose, Turn, turned }
-import ./rulebook { Cue, Decision, Mood, Rulebook }
+import ./meadow { Meadow, Place, Pose, Senses, Turn, turned }
+import ./rulebook { Cue, Decision, Mood, Rule, Rulebook, Trigger }
 import ./sketch { Fact, Sketch }
 import ./tandem
 

@@ -2,7 +2,6 @@ import ./atlas { MapNumber }
 import ./command
 import ./helpers { meadow_from, rulebook_from }
 import ./meadow { Heading }
-import ./rulebook { Rule, Trigger }
 import ./tandem { Tandem }
 
 fn route_of(field: Meadow, path: [Heading]) -> List<Place> {

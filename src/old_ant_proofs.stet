@@ -64,7 +64,7 @@ spec fn is_no_better(
   }
 }
 
-// It never does better, so long as it uses keen first.
+// It never does better, so long as it uses keen first. mood_swap_proofs.stet covers the rest.
 spec fn is_matched(field: Meadow, route: [Place], book: Rulebook, best: Attempt) -> Bool {
   opaque
   every steps: Int {
@@ -91,21 +91,6 @@ proof fn a_match_stays(
   }
 }
 
-proof fn keen_first_is_enough(
-  field: Meadow,
-  route: [Place],
-  book: Rulebook,
-  steps: Int,
-  best: Attempt,
-) {
-  require every other: Rulebook { is_matched(field, route, other, best) }
-
-  claim is_no_better(field, route, book, steps, best)
-
-  keeping.swapping_keeps_the_route(field, route, book, steps)
-  prove is_matched(field, route, book, best) and is_matched(field, route, book.swapped(), best)
-}
-
 // ## The reasons for giving up on an attempt
 
 proof fn a_dead_end_is_matched(
@@ -128,7 +113,7 @@ proof fn a_dead_end_is_matched(
   } by {
     if steps > attempt.steps {
       keeping.it_kept_before(field, route, book, attempt.steps + 1, steps)
-      keeping.a_first_mood_stays(field, book, attempt.steps + 1, steps)
+      a_first_mood_stays(field, book, attempt.steps + 1, steps)
     } else if steps >= 0 {
       keeping.it_kept_before(field, route, book, steps, attempt.steps)
     }
@@ -204,7 +189,7 @@ proof fn the_real_ant_steps_alike(
     is_true_of(field, route, attempt.after_step(field, decision), book)
   }
 
-  prove not keeping.is_lost_at(field, book, attempt.steps)
+  prove not is_lost_at(field, book, attempt.steps)
 }
 
 proof fn a_step_is_sound(

@@ -1,6 +1,13 @@
 // What proofs about the old ant need to know of every rulebook. The server never runs this code.
 part of rulebook
 
+// Lets another module's proof speak of the rulebook that has just these rules.
+pub spec fn with_rules(rules: [Rule]) -> Rulebook {
+  require rules.size <= allowance, rules.all_distinct(rule => rule.trigger)
+
+  Rulebook { rules }
+}
+
 pub spec fn Rulebook.rule_with(self, trigger: Trigger) -> Rule? {
   opaque
 
@@ -84,53 +91,5 @@ spec fn Rule.is_struck_from(self, rule: Rule) -> Bool {
       @new_mood is none and rule.new_mood is not none
     } else {
       @trigger.mood is none and @new_mood == rule.new_mood
-    }
-}
-
-// ## Swapping the names of keen and wary
-
-pub table Mood.swapped(self) -> Mood {
-  :calm => :calm
-  :keen => :wary
-  :wary => :keen
-}
-
-spec fn Trigger.swapped(self) -> Trigger {
-  Trigger { cue: @cue, mood: if @mood is some(mood) { mood.swapped() } else { none } }
-}
-
-spec fn Rule.swapped(self) -> Rule {
-  new_mood: Mood? = if @new_mood is some(mood) { mood.swapped() } else { none }
-  Rule { trigger: @trigger.swapped(), turn: @turn, new_mood }
-}
-
-pub spec fn Rulebook.swapped(self) -> Rulebook {
-  opaque
-
-  claim result.rules.size == @rules.size
-  claim every i in 0..@rules.size { result.rules[i] == @rules[i].swapped() }
-
-  Rulebook { rules: @rules.map(rule => rule.swapped()) }
-}
-
-pub proof fn swapping_keeps_each_decision(book: Rulebook, senses: Senses, mood: Mood) {
-  spec decision = book.decide(senses, mood)
-
-  claim book.swapped().decide(senses, mood.swapped())
-    == Decision { turn: decision.turn, mood: decision.mood.swapped() }
-
-  rulings_decide(book, senses, mood)
-  swapping_keeps_each_ruling(book, :rock_ahead, mood)
-  if senses.underfoot is some(landmark) {
-    swapping_keeps_each_ruling(book, :underfoot(landmark), mood)
-  }
-}
-
-proof fn swapping_keeps_each_ruling(book: Rulebook, cue: Cue, mood: Mood) {
-  claim book.swapped().ruling(cue, mood.swapped())
-    == if book.ruling(cue, mood) is some(decision) {
-      some(Decision { turn: decision.turn, mood: decision.mood.swapped() })
-    } else {
-      none
     }
 }
