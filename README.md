@@ -113,7 +113,7 @@ The ant leaves the nest calm and facing east. On each step it obeys one rule at 
 
 They start from a move that has been parsed and handed to a game. They end with the answer that the game works out, and the change that's handed to the store. Putting an answer into words is only tested, so it isn't proved that a verdict, a replay, the old ant's answer or a board prints the right numbers and rules. The proofs take the store's library on trust, and don't rule out a panic.
 
-The proof that the follower is told nothing more, in src/privacy.stet, does cover the very words, but it's about one game. It says nothing of timing, or of a player who looks at the same map as a leader, beforehand or from a second connection, which the rules allow.
+The proof that the follower is told nothing more, in src/privacy_proofs.stet, does cover the very words, but it's about one game. It says nothing of timing, or of a player who looks at the same map as a leader, beforehand or from a second connection, which the rules allow.
 
 ## What's checked or only tested
 

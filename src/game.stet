@@ -1,5 +1,5 @@
 // One pair's game on one map: what each player may do, and what each is told.
-part practice, privacy
+part practice, privacy_proofs
 
 import ./atlas { MapNumber, Puzzle }
 import ./board { Score }

@@ -21,7 +21,7 @@ claim never uses board.Board.enter except [scores.Scores.enter, board.Board.foll
 claim never uses atlas.Puzzle.checked except [atlas.make]
 
 // The whole map is drawn only for someone who starts to lead, in an answer that tells a follower
-// nothing, or in a move that privacy.stet covers.
+// nothing, or in a move that privacy_proofs.stet covers.
 claim never uses pictures.overview except [
   colony.Colony.lead,
   game.Game.hear_old_ant,

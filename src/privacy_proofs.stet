@@ -68,8 +68,16 @@ fn hear_leader_move(edit game: Game, move: LeaderMove) -> Heard {
   :news(news.follower)
 }
 
-// Each proof below takes any two games, on any two maps. If the follower may know the same of both,
-// then it hears the same in both, word for word.
+// ## The proofs
+//
+// Each takes any two games, on any two maps. If the follower may know the same of both, then it
+// hears the same in both, word for word.
+//
+// The opening changes nothing, so a lemma can say that of it. But a move edits its game, and a
+// claim can't make a call that edits. So each of the others is an ordinary function that makes the
+// move in both games, and returns whether the rule held. Its `claim result` then proves that it
+// always does. An early `return true` stands for a lemma's `require`: the rule says nothing of
+// those two games. Nothing calls these functions.
 
 pub proof fn the_opening_tells_no_more(here: Game, there: Game, leader: Str, follower: Str) {
   require here.knowledge() == there.knowledge()
@@ -94,6 +102,11 @@ pub fn a_release_tells_no_more(edit here: Game, edit there: Game) -> Bool fails 
 }
 
 // A replay may go back over what was near the follower before that release, and repeat its verdict.
+//
+// So this rule's condition is that the maps look alike wherever the follower had stood. That's a
+// spec function, which ordinary code can't branch on. In place of an early return, the condition
+// goes into the result, which is therefore a ProofOnly. It also needs a lemma about the steps,
+// which is in replay_proofs.stet.
 pub fn a_replay_tells_no_more(edit here: Game, edit there: Game) -> ProofOnly<Bool> fails nothing {
   claim result
 
