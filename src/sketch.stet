@@ -2,7 +2,7 @@
 // ant does, and not how the rules are worded, so one sketch stands for many rulebooks.
 part sketch_proofs
 
-import ./meadow { Senses, Turn }
+import ./meadow { Landmark, Senses, Turn }
 import ./rulebook { Cue, Decision, Mood, Rule, Rulebook, Trigger }
 
 // What the rules for one cue say to an ant in one mood.
@@ -12,18 +12,21 @@ pub type Fact =
   | no_rule
   | idle  // No rule, or one that changes nothing. Only a rock ahead of a landmark tells which.
 
+const mood_count = Mood.all.size
+
 // One cue's facts, by mood.
-type Facts = [Fact; 3]
+type Facts = [Fact; mood_count]
+
+// A sketch has a row of facts for each cue: one for each landmark, and then one for a rock ahead.
+const rock_row = Landmark.all.size
+const cue_count = rock_row + 1
 
 // `size` is the fewest rules that make all of the facts true.
-pub type Sketch { facts: [Facts; 6] = [[Fact.open; 3]; 6], pub readonly size: Int = 0 }
-  claim @size
-    == rules_needed(@facts[0])
-      + rules_needed(@facts[1])
-      + rules_needed(@facts[2])
-      + rules_needed(@facts[3])
-      + rules_needed(@facts[4])
-      + rules_needed(@facts[5])
+pub type Sketch {
+  facts: [Facts; cue_count] = [[Fact.open; mood_count]; cue_count],
+  pub readonly size: Int = 0,
+}
+  claim @size == @facts.sum(facts => rules_needed(facts))
 
 pub fn Sketch.new() -> Sketch {
   claim result.size == 0 and every book: Rulebook { result.fits(book) }
@@ -32,7 +35,7 @@ pub fn Sketch.new() -> Sketch {
 }
 
 fn row(cue: Cue) -> Int {
-  if cue is :underfoot(landmark) { Int(landmark) } else { 5 }
+  if cue is :underfoot(landmark) { Int(landmark) } else { rock_row }
 }
 
 pub fn Sketch.fact(self, cue: Cue, mood: Mood) -> Fact { @facts[row(cue)][Int(mood)] }

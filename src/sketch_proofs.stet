@@ -57,14 +57,9 @@ pub proof fn decides_as_its_books_do(sketch: Sketch, book: Rulebook, senses: Sen
 pub spec fn Sketch.leeway(self) -> Int {
   opaque
 
-  claim 0 <= result <= 36
+  claim 0 <= result <= cue_count * mood_count * Fact.open.leeway()
 
-  leeway_of(@facts[0])
-    + leeway_of(@facts[1])
-    + leeway_of(@facts[2])
-    + leeway_of(@facts[3])
-    + leeway_of(@facts[4])
-    + leeway_of(@facts[5])
+  @facts.sum(facts => leeway_of(facts))
 }
 
 spec fn leeway_of(facts: Facts) -> Int { facts[0].leeway() + facts[1].leeway() + facts[2].leeway() }
@@ -92,6 +87,15 @@ pub proof fn no_book_is_smaller(sketch: Sketch, book: Rulebook) {
   no_cue_takes_fewer(sketch, book, :underfoot(:petal))
   no_cue_takes_fewer(sketch, book, :underfoot(:twig))
   no_cue_takes_fewer(sketch, book, :rock_ahead)
+
+  // Those six cues have a row each, and there are no other rows.
+  prove sketch.size
+    == rules_needed(sketch.facts[row(:underfoot(:acorn))])
+      + rules_needed(sketch.facts[row(:underfoot(:clover))])
+      + rules_needed(sketch.facts[row(:underfoot(:moss))])
+      + rules_needed(sketch.facts[row(:underfoot(:petal))])
+      + rules_needed(sketch.facts[row(:underfoot(:twig))])
+      + rules_needed(sketch.facts[row(:rock_ahead)])
 }
 
 proof fn no_cue_takes_fewer(sketch: Sketch, book: Rulebook, cue: Cue) {
