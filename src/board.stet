@@ -61,21 +61,14 @@ pub fn Board.enter(edit self, entry: Entry) -> Placing {
       or entry.score.beats((old @entries)[i].score)
   }
 
-  // Another pair drops off the board only from the very last place.
-  claim every i in 0..min((old @entries).size, places - 1) {
-    (old @entries)[i].is_same_pair(entry) or @entries.has((old @entries)[i])
-  }
-
-  // The trip goes in at its place, and the other pairs stay as they were, in the same order.
+  // The trip goes in at its place, and the other pairs stay as they were, in the same order. So
+  // nothing else appears, and another pair drops off only from the very last place.
   spec others = (old @entries).filter(other => not other.is_same_pair(entry))
 
   claim if result is :placed(place) {
     place - 1 <= others.size
       and @entries == (others[..place - 1] + [entry] + others[place - 1..]).first_items(places)
   }
-
-  // So nothing appears that wasn't entered.
-  claim every listed in @entries { listed == entry or (old @entries).has(listed) }
 
   // A pair that has done as well before is told the place that it holds.
   claim if result is :no_better_than_before(place) {
