@@ -1,6 +1,4 @@
-fn entry(pair: Int, steps: Size, rules: Size = 3) -> Entry {
-  Entry { leader: "l{pair}", follower: "f{pair}", score: Score { steps, rules } }
-}
+import ./helpers { entry }
 
 test "fewer steps win, then fewer rules, then whoever was first" {
   var board = Board()

@@ -1,14 +1,23 @@
-import ./helpers { meadow_from, rulebook_from }
+import ./helpers { detour_then_hint, puzzle_from, rulebook_from }
+
+fn finish_walking(edit game: Game) {
+  while game.is_moving() { _ = game.advance() }
+}
+
+fn walk_from_nest(edit game: Game, path: List<Heading>) {
+  _ = game.play_leader(:home)
+  _ = game.play_leader(:walk(path))
+  finish_walking(edit game)
+}
 
 test "every map can be played to par by the route in its hint" {
   puzzle = atlas.make(each(1..=atlas.map_count))
   var game = Game(puzzle)
   hint = game.play_leader(:hint).leader
-  :play(:as_leader(walk)) = command.parse(
+  :play(:as_leader(:walk(path))) = command.parse(
     hint.cut_text("par: ").1 else panic("the hint has no path")
-  ) else panic("the hint isn't a leader's move")
-  _ = game.play_leader(walk)
-  while game.is_moving() { _ = game.advance() }
+  ) else panic("the hint's path isn't one")
+  walk_from_nest(edit game, path)
   for rule in puzzle.solution.rules { _ = game.play_follower(:write(rule)) }
   heard = game.play_follower(:release).follower
   expect heard.contains("finds the food in {puzzle.par()} steps")
@@ -28,8 +37,7 @@ type Event = leader(LeaderMove) | follower(FollowerMove) | beat
 
 // Returns all that the follower hears, refusals included.
 fn follower_transcript(picture: [Str], events: [Event]) -> List<Heard> {
-  field = meadow_from(picture)
-  var game = Game(Puzzle.checked(1, field, Rulebook()) else panic("the food is straight ahead"))
+  var game = Game(puzzle_from(picture))
   var heard: List<Heard> = [:news(game.opening("ann", "bob").follower)]
   for event in events {
     heard.push(match event {
@@ -66,11 +74,8 @@ test "a follower's refusal says why, and nothing else" {
 }
 
 test "a lost ant's verdict names the step that it repeats" {
-  field = meadow_from(["Nm.", "#F#"])
-  var game =
-    Game(Puzzle.checked(1, field, rulebook_from(["right at moss"])) else panic("it's solved"))
-  _ = game.play_leader(:walk([:east, :south]))
-  while game.is_moving() { _ = game.advance() }
+  var game = Game(puzzle_from(["Nm.", "#F#"], solution: ["right at moss"]))
+  walk_from_nest(edit game, [:east, :south])
   game.book = rulebook_from([
     "back at rock",
     "back at rock if calm then keen",
@@ -85,17 +90,14 @@ test "a lost ant's verdict names the step that it repeats" {
 }
 
 test "a release is compared with the last route that reached the food" {
-  field = meadow_from(["N.F", "..."])
-  var game = Game(Puzzle.checked(1, field, Rulebook()) else panic("the food is straight ahead"))
+  var game = Game(puzzle_from(["N.F", "..."]))
   routes: List<(List<Heading>, Text)> = [
     ([:east, :south, :east, :north], "It left your leader's route at step 2."),
     ([:south], "It left your leader's route at step 2."),
     ([:east, :east], "It never left your leader's route."),
   ]
   for (path, remark) in routes {
-    _ = game.play_leader(:home)
-    _ = game.play_leader(:walk(path))
-    while game.is_moving() { _ = game.advance() }
+    walk_from_nest(edit game, path)
     expect game.play_follower(:release).follower.ends_with(remark)
   }
 }
@@ -129,11 +131,8 @@ test "a release names the first step of the leader's route that the ant didn't t
   trip = lone_ant.walk(puzzle.field, game.book)
 
   // The leader goes some of the ant's way, comes back to the nest, and then follows the hint.
-  out = copy trip.path().first_items(shared_steps)
-  back = out.reversed().map(heading => meadow.turned(heading, :back))
-  route = out + back + puzzle.known_trip().path()
-  _ = game.play_leader(:walk(route))
-  while game.is_moving() { _ = game.advance() }
+  route = detour_then_hint(puzzle, trip.path().first_items(shared_steps))
+  walk_from_nest(edit game, route)
 
   remark: Text = match first_step_not_taken(trip, route) {
     some(step) => "It left your leader's route at step {step}."
@@ -148,7 +147,7 @@ test "the old ant leads along the hint's route on every map, and earns nobody a 
   var game = Game(puzzle, practice: :follower)
   expect not game.is_moving()
   _ = game.play_follower(:go)
-  while game.is_moving() { _ = game.advance() }
+  finish_walking(edit game)
   expect game.lesson == puzzle.known_trip().moves().map(pose => pose.place)
 
   for rule in puzzle.solution.rules { _ = game.play_follower(:write(rule)) }
@@ -156,21 +155,20 @@ test "the old ant leads along the hint's route on every map, and earns nobody a 
   expect news.feat is none and news.follower.ends_with(unranked)
 }
 
-fn lead_to_food(edit game: Game, path: [Heading]) -> Thought {
-  _ = game.play_leader(:home)
-  _ = game.play_leader(:walk(path))
-  while game.is_moving() { _ = game.advance() }
+fn old_ants_thought(game: Game) -> Thought {
   (game.question() else panic("the old ant has been led to the food")).ponder()
 }
 
 test "an answer is dropped if the leader has gone home, whatever they've walked since" {
-  puzzle = Puzzle.checked(1, meadow_from(["N.F", "..."]), Rulebook()) else panic("it's solved")
+  puzzle = puzzle_from(["N.F", "..."])
   var game = Game(puzzle, practice: :leader)
-  early = lead_to_food(edit game, [:east, :east])
+  walk_from_nest(edit game, [:east, :east])
+  early = old_ants_thought(game)
   _ = game.play_leader(:home)
   expect game.hear_old_ant(early).leader == ""
 
-  late = lead_to_food(edit game, [:south, :east, :east, :north])
+  walk_from_nest(edit game, [:south, :east, :east, :north])
+  late = old_ants_thought(game)
   expect game.hear_old_ant(early).leader == ""
   _ = game.play_leader(:stop)
   expect game.hear_old_ant(late).leader.starts_with("The old ant is stumped")
@@ -227,9 +225,7 @@ test "an ant's steps are retold as its follower heard them when led the same way
     lines.push("Step {number}: {line}")
   }
 
-  _ = game.play_leader(:home)
-  _ = game.play_leader(:walk(puzzle.known_trip().path()))
-  while game.is_moving() { _ = game.advance() }
+  walk_from_nest(edit game, puzzle.known_trip().path())
   lines.push(game.play_follower(:release).follower.lines()[1])
   expect game.play_follower(:replay).follower == lines.join("\n")
 }
@@ -241,7 +237,7 @@ test "a replay is the same on a map that has only rock where the follower hasn't
   puzzle = atlas.make(map)
   var game = Game(puzzle, practice: :follower)
   _ = game.play_follower(:go)
-  while game.is_moving() { _ = game.advance() }
+  finish_walking(edit game)
   for rule in rules { _ = game.book.write(rule) }
   _ = game.play_follower(:release)
 

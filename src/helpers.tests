@@ -1,4 +1,6 @@
-import ./meadow { Ground, Landmark, Meadow, Place }
+import ./atlas { Puzzle }
+import ./board { Entry, Score }
+import ./meadow { Ground, Heading, Landmark, Meadow, Place, turned }
 import ./rulebook { Rulebook }
 
 // Builds a meadow from a picture of its top left corner. The rest is rock.
@@ -31,4 +33,20 @@ pub fn rulebook_from(lines: [Str]) -> Rulebook {
   }
 
   book
+}
+
+// The rules have to solve it. None are needed if the food is straight ahead.
+pub fn puzzle_from(picture: [Str], solution: [Str] = []) -> Puzzle {
+  Puzzle.checked(1, meadow_from(picture), rulebook_from(solution))
+    else panic("those rules don't reach the food")
+}
+
+// A path that goes out from the nest, comes back the same way, and then follows the hint.
+pub fn detour_then_hint(puzzle: Puzzle, out: [Heading]) -> List<Heading> {
+  out + out.reversed().map(heading => turned(heading, :back)) + puzzle.known_trip().path()
+}
+
+// A trip by the pair with that number.
+pub fn entry(pair: Int, steps: Size, rules: Size = 3) -> Entry {
+  Entry { leader: "l{pair}", follower: "f{pair}", score: Score { steps, rules } }
 }

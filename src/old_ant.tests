@@ -1,6 +1,6 @@
 import ./atlas { MapNumber }
 import ./command
-import ./helpers { meadow_from, rulebook_from }
+import ./helpers { detour_then_hint, meadow_from, rulebook_from }
 import ./meadow { Heading }
 import ./tandem { Tandem }
 
@@ -173,7 +173,6 @@ test "the old ant does at least as well as any rules, on the way that their ant 
 
   // Unless that way leads to the food, the leader then comes back and follows the hint.
   out = lone_ant.walk(puzzle.field, book).path()
-  back = out.reversed().map(heading => turned(heading, :back))
-  route = route_of(puzzle.field, out + back + puzzle.known_trip().path())
+  route = route_of(puzzle.field, detour_then_hint(puzzle, out))
   expect badness(outcome(puzzle.field, route)) <= badness(follow(puzzle.field, route, book))
 }

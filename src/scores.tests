@@ -1,6 +1,4 @@
-fn entry(pair: Int, steps: Size) -> Entry {
-  Entry { leader: "l{pair}", follower: "f{pair}", score: Score { steps, rules: 3 } }
-}
+import ./helpers { entry }
 
 fn board_with(entries: [Entry]) -> Board {
   var ranked = Board()
