@@ -55,8 +55,8 @@ None.
 - A practice game isn't in `games`, and can't be joined. The old ant takes no player's name, and isn't in `who`.
 - As a leader, the old ant starts in a pause at the nest. Its follower is the only follower who may type `home`, which returns to that pause. So `home` is refused until they've typed `go`.
 - As a follower, the old ant never taps. Each time the pair reaches the food, it thinks afresh about the route just walked from the nest, while other games keep their pace. Its answer is dropped if the leader has gone home or left by then.
-- Of the rules that keep a lone ant to that route, it writes those with the fewest steps, and then the fewest rules. A route always gives the same rules.
-- If there are none, it's stumped at one more than the most steps of the route that any rules keep to, counting the step on which their ant is lost. The leader is shown the route before that step, with the arrow facing as the pair did before they took it.
+- A route always gives the same rules.
+- If no rules can follow a route, the old ant is stumped at one more than the most steps of the route that any rules keep to, counting the step on which their ant is lost. The leader is shown the route before that step, with the arrow facing as the pair did before they took it.
 - When a practice ant finds the food, `That was practice, so it isn't on the board.` replaces the line about the board.
 
 ### Connections

@@ -1,127 +1,114 @@
 # Follow My Taps
 
-A game for two, over TCP. One ant leads another to food. The leader sees the whole map and chooses the path. The follower sees only what's near, and can tap for a pause. Then the follower boils the trip down to five rules, and the server walks a new ant by those alone. Pairs compete for the shortest trip on each of 99 maps. Someone who is alone can practice either part with the server.
+Follow My Taps is a game for two partners, about teaching a route and boiling it down to a few rules. You play it by typing lines to a server.
+
+Some ants teach a route by leading a nestmate, who keeps tapping them with its antennae. Here the *leader* sees the whole map and chooses a path to the food. The *follower* sees only what's near, and can tap for a pause. The follower then writes up to five rules, and the server sends out a *lone ant* that has nothing but those rules to go by. Pairs compete for the shortest trip on each of 99 maps. If you have no partner, you can practice either part with the server.
 
 ## Running it
+
+Build the server with the Stet toolchain, and start it:
 
     stet build
     tmp/main --listen 127.0.0.1:7000
 
-Each player connects with a line-by-line client, as in `nc 127.0.0.1 7000`, and types a name. `help` lists the commands. Scores are saved in `data`, or the folder given by `--data`. A pair takes a step every 1.5 seconds, which `--pace 1s` changes.
+Each player connects from a terminal of their own with any line-by-line client, such as `nc 127.0.0.1 7000`, and types a name. At any point, `help` lists the commands and `quit` leaves.
+
+The server saves its scores in the folder `data`, or in the one that you give with `--data`. A pair takes a step every 1.5 seconds, which you can change with a flag such as `--pace 1s`.
 
 ## A first game
 
-Ann types `lead 1` and sees the map, of which this is a corner. She's the `>`, `F` is the food, `#` is rock, and the small letters are landmarks.
+Two players have connected to a new server, and have typed the names `ann` and `bob`. Ann types `lead 1` to start a game on map 1, and sees this:
 
-    # > . # . . . . . . c .
-    # . . . . . . . c . m .
-    # . . . # # # . # . . #
-    # m . . . c . . c . . m
-    # . . . . . . . . . F t
-    # # # # # # # # # # # #
+    Map 1. Par is 17 steps. You're the arrow, and north is up.
+      # # # # # # # # # # # # # # # # # # # # #
+      # m a . . . . . . a . # . . . . t c . m #
+      # . . . . . . . . . . a c . . a . . # # #
+      # . . . . a t . a . . . . . . . # # # . #
+      # . . . . . . . . . . p . # . . t . . . #
+      # . t . . . . . . . . a . # # # . . . c #
+      # . . m p . . p . m . . . . m c . . . c #
+      # > . # . . . . . . c . p . . . . . . t #
+      # . . . . . . . c . m . c . . p . . m . #
+      # . . . # # # . # . . # # # . . . t . . #
+      # m . . . c . . c . . m . t . . # t . . #
+      # . . . . . . . . . F t . . . . # . . # #
+      # # # # # # # # # # # # # # # # # # # # #
+      N nest  F food  # rock  a acorn  c clover  m moss  p petal  t twig
+    Waiting for someone to type: follow ann
 
-Bob types `follow ann`, and Ann sets off with `walk e s4 e8`. Bob is told of each step as it happens, and can press Enter to stop and look around, and then type `go`.
+She is standing on the nest, and the small letters are landmarks. *Par* is the length of a trip that's known to fit in five rules, and `hint` would show her its route.
+
+Bob types `follow ann`. Ann then types `walk e s4 e8`, which means one step east, four south and eight east. Bob is told of each step as it happens, and the first six are these:
 
     Step 1: Straight on, onto bare earth. (ahead: ROCK)
     Step 2: Turn right, onto bare earth.
+    Step 3: Straight on, onto bare earth.
+    Step 4: Straight on, onto bare earth. (right: MOSS)
+    Step 5: Straight on, onto bare earth. (ahead: ROCK)
+    Step 6: Turn left, onto bare earth. (right: ROCK)
 
-They turned right at the first rock and left at the second, so the new ant has to remember which is which. Its memory is a mood: calm at first, or keen, or wary. At the food, Bob types:
+He can press Enter to tap, which stops the pair and shows him the five-by-five square around him. They walk on when he types `go`.
+
+They turned right at the first rock and left at the second, so the lone ant has to remember which is which. Its only memory is a *mood*, which is calm, keen or wary. When they've reached the food, Bob types two rules and releases an ant:
 
     turn right at rock if calm then keen
     turn left at rock if keen
     release
 
-The lone ant finds the food in 13 steps, which beats the par of 17, and `scores 1` shows the pair's place.
+The server answers the release like this:
 
-## Replaying a trip
+    A new ant sets out by the rules alone...
+    It finds the food in 13 steps! Par is 17.
+    It never left your leader's route.
+    A new record! ann and bob take place 1 on map 1.
 
-`replay` retells the last ant's trip to the follower: the rules that it was released with, its steps, and how it ended. Each step names the rule that the ant obeyed, and any change of mood.
+Each map has a *board* of its best trips, and `scores 1` shows this one. Fewer steps win, then fewer rules, and then whoever was first.
 
-    Step 1: Straight on, onto bare earth. (ahead: ROCK)
-    Step 2: Turn right, onto bare earth. [rule 1, now keen]
+If an ant goes wrong, Bob can type `replay` to hear its steps, with the rule that it obeyed at each. He can then change his rules and release another, or Ann can type `home` and show him a different route.
 
-A follower is shown only what has been near them, so if the ant strays beyond that, the steps stop there and the replay says so. To hear more, be led that way and release another ant.
+## Writing rules
+
+A rule begins with `turn left`, `turn right`, `turn back` or `go straight`. It goes on with `at` and either a landmark underfoot (acorn, clover, moss, petal or twig) or a `rock` just ahead. Adding `if keen` limits a rule to that mood, and adding `then keen` puts the ant in that mood. Typing `rules` lists your rules, and `erase 2` removes the second.
+
+The lone ant leaves the nest calm and facing east. On each step it obeys one rule at most, and then moves forward if it can. When several rules apply, a landmark's rule beats a rock's, and then a rule with an `if` beats one without. The ant is lost if it's ever back in the same place with the same heading and mood.
 
 ## Practicing alone
 
-The server plays the other part, as "the old ant". Practice is never scored.
+In practice the server plays the other part, as *the old ant*, and nothing is scored. You can put a map's number after either command.
 
-- `practice follow [MAP]` has it lead you along the hint's route. Type `go` to set off, and `home` to be led again.
-- `practice lead [MAP]` has it follow you. At the food, it writes the best rules that keep to your route, with no needless `if` or `then`, and releases an ant. If no five rules can, it shows you the step that stumps it, and `home` lets you try another route.
-
-The slowest route that's been found takes it 0.2 seconds to think about, and it thinks about one route at a time on each core.
-
-## The lone ant's rules
-
-A rule is `turn left`, `turn right`, `turn back` or `go straight`, then `at` a landmark underfoot (acorn, clover, moss, petal or twig) or a `rock` just ahead. `if MOOD` limits it to one mood, and `then MOOD` changes the mood.
-
-The ant leaves the nest calm and facing east. On each step it obeys one rule at most, and then moves forward if it can. A landmark's rule beats a rock's, and then a rule with an `if` beats one without. Fewer steps win, then fewer rules, then whoever was first.
+- With `practice follow`, the old ant leads you along the hint's route. Type `go` to set off, and `home` to be led again.
+- With `practice lead`, the old ant follows you. At the food, it writes the best rules that keep to your route, and releases an ant. If no five rules can do that, it shows you the step that stumps it, and `home` lets you try another route.
 
 ## Limits
 
 - A replay never describes ground that wasn't in the follower's view, so it may be cut short.
-- Names run on trust, so one person can fill a board.
+- Names run on trust, so one person can fill a board. Nothing stops a follower from looking at the map as a leader, beforehand or from a second connection.
 - A crash alone loses no announced place, but if the saved files are cut short after a crash, the server may start with only the places that are left.
 - The old ant answers within two seconds only up to a load of some 30 of its slowest routes at once, on four cores that take 0.2 seconds over each.
 - A player is dropped after an hour in which neither they nor their partner has typed.
 
 ## What's proved
 
-**The lone ant**
-- It turns or changes mood only as a written rule says, going by its mood, the landmark under it and whether it faces a rock. When several rules apply, it obeys the one described above.
-- Every walk ends. An ant is called lost only when its place, heading and mood all repeat, and such an ant would never have found the food.
-- A game never has more than five rules, and only the follower's moves change them. Erasing takes out just the rule with that number.
+Stet's compiler proves these things for every map, route and set of rules.
 
-**The pair**
-- It walks from the nest one square at a time, in the directions that the leader chose, never onto a rock and never past the food.
-- Once a follower has joined, a path is refused only if it hits a rock, makes the run too long or starts at the food.
-- Once the follower taps, no move of the leader's and no passing of time moves the pair, and only `go` ends the pause.
-- The follower can release an ant exactly when the pair has reached the food at least once in that game.
+- **The lone ant** turns or changes its mood only as its rules say, going by what it senses. Its walk always ends, and it's never called lost if it would have found the food. Only the follower's moves change those rules.
+- **The pair** walks one square at a time in the directions that the leader chose, and never onto a rock. After a tap, nothing moves it until the follower says go. No ant can be released until the pair has reached the food.
+- **The follower** is told nothing by a game about ground that hasn't been in their view, except for how a released ant's trip turned out, and par.
+- **A replay** changes nothing, and the steps that are worked out for it are the released ant's own.
+- **The old ant** is stumped only when no five rules can follow your route. When it writes rules, no others follow the route in fewer steps, or in as few with fewer rules, and each `if` and `then` is needed.
+- **A board** takes only trips that were earned on its map, outside practice, and scores each by the steps that the lone ant really took. It stays in order, and a place is lost only to a better trip.
 
-**The old ant**
-- It's stumped only when no set of up to five rules takes a lone ant along the route to the food. No such rules keep to the route as far as the step that stumps it.
-- When it writes rules, no others follow the route in fewer steps, or in as few with fewer rules. Its thinking always ends.
-- Strike any one `if` or `then` out of its rules, and they no longer follow the route in as few steps.
-- Its own rules follow the route to the food, or up to the step that stumps it. That's checked with a real lone ant on every call, and it's proved that no answer skips the check.
-- Its leader gets an answer only about the map and route just walked, and only while the pair is still at the food. That an answer comes, and just once, is only tested.
-- Its follower's `home` returns to a pause at the nest, and is refused exactly during a pause. No other follower's `home` is heeded. What's said of the pair above, and of the follower below, holds in practice too.
+Two more things are checked on every call, and it's proved that the check is never skipped. Each map has a route that fits in five rules, and the old ant's rules really do keep to your route.
 
-**What the follower is told**
-- Its view doesn't depend on anything outside the five-by-five square around it.
-- Apart from releases and replays, all that a game tells it, refusals included, depends only on:
-  - that view, and its own moves and rules
-  - the names, the map's number, and whether it's practice
-  - the pair's heading and count of steps, and whether they're paused or have reached the food
-  - the leader's stopping or going home
-- A release adds only how the trip ended and at which step, the step that a loop repeats, the step at which the ant left the leader's route, and par.
-- A replay depends only on the last release's rules, how that trip ended, par, and where the pair had stood by then and what was in view from there.
+The proofs begin with a move that has been handed to a game, and end with the game's answer and the change that's handed over to be saved. They take Stet's storage library on trust, and they don't rule out that the server stops on an internal error. The proof about the follower covers the words that one game sends, but not their timing.
 
-**Replays**
-- A replay's steps are the released ant's own, in order from the first. Each has that ant's turn, its bump or landing, any rule that it obeyed and any change of mood.
-- It isn't cut short while the ant stays on or beside squares where the pair had stood before the release. Just where it stops beyond that is only tested.
-- Only a release changes which rules are replayed. A follower is refused a replay exactly when the game has had no release.
-- A replay leaves the game exactly as it was, earns no score and tells the leader nothing.
+## What's only tested
 
-**The boards**
-- A score is the number of steps that the rules take to first reach the food, and outside practice, a release of rules that get there always earns one.
-- A practice game never earns a score, so it never changes a board.
-- Only such a score can be saved, and only on the board of the map that it was earned on.
-- A board is in order, with one place for each pair, and a place is lost only to a better trip. Entering a trip leaves the other pairs in their order, ties included, and adds nothing else.
-- A saved board changes in no other way, and is never removed. That's also checked at each save.
+- Reading commands, wording answers and drawing pictures are only tested. So it isn't proved that a replay, a verdict or a board prints the right numbers, or that the old ant is asked about each route and answers in time.
+- Pairing players up, getting each message to the right player and dropping silent players are tested against simple models of five players.
+- The pair's pace, the limits on connections and noticing a hang-up within five seconds are tested on a simulated network and clock.
+- Saving a trip under the right names, and keeping it through a crash or a power failure, are tested on a simulated disk.
+- All 99 maps are played to par in a test, and another test checks that they never change.
+- A script tries the built server over real sockets, with many pairs at once, the longest replay and the old ant's slowest known route. That other games keep their pace while the old ant thinks was only measured by hand.
 
-## Where the proofs stop
-
-They start from a move that has been parsed and handed to a game. They end with the answer that the game works out, and the change that's handed to the store. Putting an answer into words is only tested, so it isn't proved that a verdict, a replay, the old ant's answer or a board prints the right numbers and rules. The proofs take the store's library on trust, and don't rule out a panic.
-
-The proof that the follower is told nothing more, in src/privacy_proofs.stet, does cover the very words, but it's about one game. It says nothing of timing, or of a player who looks at the same map as a leader, beforehand or from a second connection, which the rules allow.
-
-## What's checked or only tested
-
-- That a map has a route within five rules is checked each time the map is made, and it's proved that no map skips the check. A test plays all 99 to par through the server, and reads each one's board.
-- Pairing, roles, practice, and that each command reaches the right game and each message the right player are tested against a plain model of five players. So is that nobody but a leader is sent a picture of the whole map.
-- That a player is dropped for silence just when neither they nor their partner has typed for an hour is tested against a plain model too.
-- That a player is gone within five seconds of hanging up is tested after floods and mixtures of every kind of line, in every part, and on a slow disk. A client that closes only its sending side is tested over a real socket.
-- The step at which a lone ant is said to leave the leader's route is tested against a plain model, on generated rules and routes.
-- That the old ant leads along the hint's route is tested on all 99 maps. That it's asked about the leader's route and its answer is delivered is tested through the server, and so is the two-second limit, on the slowest route that's known. That other games keep their pace meanwhile was measured by hand.
-- A replay's wording and numbering, and that it's put together from those steps, are tested against a plain model, and against what a follower hears when led the same way. The longest that any rules give, 657 steps on map 12, was found by a search outside this project, and is tested through the server.
-- The rest is only tested: reading names, commands and rules, the wording and pictures, that the pair steps on each beat, that an earned score is passed on to be saved under the right names, that a map never changes, the limits on connections, and that an announced place survives a crash or a power failure.
+To run the proofs and the tests, type `stet prove` and `stet test --scripts`. `stet prove --list-claims` prints exactly what's proved, and [NOTES.md](NOTES.md) has the game's finer rules.
