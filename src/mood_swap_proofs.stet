@@ -116,5 +116,7 @@ proof fn keen_first_is_enough(
   claim is_no_better(field, route, book, steps, best)
 
   swapping_keeps_the_route(field, route, book, steps)
+
+  // At least one of these two ants isn't wary first, and so does no better than the best.
   prove is_matched(field, route, book, best) and is_matched(field, route, swapped_book(book), best)
 }

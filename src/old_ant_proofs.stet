@@ -298,6 +298,7 @@ proof fn a_supposition_is_sound(
   prove every book: Rulebook {
     if next.fits(book) { attempt.sketch.fits(book) }
   } by {
+    // Settling a fact only rules books out.
     sketch.a_fact_narrows_a_sketch(attempt.sketch, book, cue, attempt.ant.mood, fact)
   }
 }
